@@ -1,0 +1,2 @@
+# scenes
+Scoped scene recall for a mixing console's channel strips, whatever record type they have.

@@ -1,0 +1,3 @@
+// Scoped scene recall for a mixing console's channel strips, whatever record type they have.
+
+pub module
