@@ -1,3 +1,19 @@
 // Scoped scene recall for a mixing console's channel strips, whatever record type they have.
 
 pub module
+
+import ./core/field
+import ./core/strip
+
+// Any `data` record of numbers, Bools, Text, Durations, records, arrays and variants is Recallable.
+// A record with private fields opts in by `pub Strip is Recallable { may read, build }`.
+pub trait Recallable = strip.Recallable
+
+pub type Field = field.Field
+pub type Kind = field.Kind
+
+// Describes every field of a strip type, in the order that they're declared.
+pub fn fields<S: Recallable>() -> List<Field> { S.fields("") }
+
+// The path of every field of a strip type, such as "eq.bands.2.gain".
+pub fn paths<S: Recallable>() -> List<Text> { fields<S>().map(each => each.path) }

@@ -1,0 +1,13 @@
+// A path is the names that lead from a strip to one of its fields, with dots between them. The
+// strip's own path is empty. A name is an identifier or a position, so it never has a dot.
+
+pub fn child(parent: Str, name: Str) -> Text {
+  if parent.is_empty() { name } else { "{parent}.{name}" }
+}
+
+pub fn item(parent: Str, index: Int) -> Text { child(parent, "{index}") }
+
+// The path of a record's field, or of a tuple's, which has only its position.
+pub fn member(parent: Str, name: Str, index: Int) -> Text {
+  if name.is_empty() { item(parent, index) } else { child(parent, name) }
+}
