@@ -3,6 +3,7 @@
 pub module
 
 import ./core/field
+import ./core/range
 import ./core/strip
 
 // Any `data` record of numbers, Bools, Text, Durations, records, arrays and variants is Recallable.
@@ -11,6 +12,8 @@ pub trait Recallable = strip.Recallable
 
 pub type Field = field.Field
 pub type Kind = field.Kind
+pub type Range = range.Range
+pub type Bound = range.Bound
 
 // Describes every field of a strip type, in the order that they're declared.
 pub fn fields<S: Recallable>() -> List<Field> { S.fields("") }

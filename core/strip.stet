@@ -12,7 +12,7 @@ pub trait Recallable: Owned + Copy reads, builds {
 }
 
 every Setting is Recallable {
-  fn fields(at: Str) -> List<Field> { [Field { path: at, kind: Self.kind() }] }
+  fn fields(at: Str) -> List<Field> { [Field { path: at, kind: Self.kind(), range: Self.range() }] }
 }
 
 every Decimal is Recallable {
@@ -24,6 +24,7 @@ every wrapper of Recallable is Recallable {
   fn fields(at: Str) -> List<Field> {
     var found = List<Field>()
     for _part<F> in Self { found.append(F.fields(at)) }
+    field.narrow(edit found, at, Self.facts.rules)
     found
   }
 }
@@ -35,6 +36,7 @@ every record of Recallable is Recallable {
       found.append(F.fields(path.member(at, part.name, part.index)))
     }
 
+    field.narrow(edit found, at, Self.facts.rules)
     found
   }
 }

@@ -1,0 +1,68 @@
+// The range that a type declares for a number. It's for showing to people: what decides whether a
+// value fits is the type's own `where`.
+import time
+import type_parts { End }
+
+// One end of a range. `text` is exact, and `amount` is the nearest float, in seconds for a
+// Duration. If the end is open, its own value is outside the range.
+pub data Bound { text: Text, amount: F64, is_open: Bool = false }
+
+// None means that there's no limit on that side.
+pub data Range { low: Bound? = none, high: Bound? = none }
+
+Range is Shown {
+  fn text(self) -> Text {
+    match (@low, @high) {
+      (some(low), some(high)) if not low.is_open and not high.is_open => "{low.text} to {high.text}"
+      (some(low), some(high)) => "{low.as_low()} and {high.as_high()}"
+      (some(low), none) => low.as_low()
+      (none, some(high)) => high.as_high()
+      (none, none) => "unlimited"
+    }
+  }
+}
+
+fn Bound.as_low(self) -> Text {
+  if @is_open { "above {@text}" } else { "at least {@text}" }
+}
+
+fn Bound.as_high(self) -> Text {
+  if @is_open { "below {@text}" } else { "at most {@text}" }
+}
+
+pub fn between<N: Number>(low: N, high: N) -> Range {
+  Range {
+    low: Bound { text: "{low}", amount: F64(low) },
+    high: Bound { text: "{high}", amount: F64(high) },
+  }
+}
+
+// Keeps the tighter of the two bounds on each side.
+pub fn Range.narrow(edit self, declared: type_parts.Range) {
+  if declared.low is some(end) {
+    low = bound_at(end)
+    if not (@low is some(known) and known.is_tighter_low(low)) { @low = low }
+  }
+
+  if declared.high is some(end) {
+    high = bound_at(end)
+    if not (@high is some(known) and known.is_tighter_high(high)) { @high = high }
+  }
+}
+
+fn Bound.is_tighter_low(self, other: Bound) -> Bool {
+  @amount > other.amount or @amount == other.amount and @is_open
+}
+
+fn Bound.is_tighter_high(self, other: Bound) -> Bool {
+  @amount < other.amount or @amount == other.amount and @is_open
+}
+
+fn bound_at(end: End) -> Bound {
+  amount = end.words.to_float()
+    else end.words.to_inf_or_nan()
+    else time.parse_duration(end.words)?.float_seconds()
+    else panic("a range ends at a number or a duration")
+
+  Bound { text: end.words, amount, is_open: end.is_open }
+}

@@ -1,0 +1,58 @@
+import scenes { Bound, Range, Recallable }
+import ./console { Gain, Strip }
+
+fn range_of<S: Recallable>(path: Str) -> Range {
+  scenes.fields<S>().first_where(field => field.path == path)?.range else panic("no such field")
+}
+
+fn ranges<S: Recallable>() -> List<Text> { scenes.fields<S>().map(field => "{field.range}") }
+
+test "a range comes from a field's type, or from its record" {
+  expect "{range_of<Strip>("eq.bands.2.gain")}" == "-15 to 15"
+  expect "{range_of<Strip>("fader")}" == "-90.0 to 10.0"
+  expect "{range_of<Strip>("preamp.gain")}" == "0 to 60"
+  expect "{range_of<Strip>("filters.low")}" == "0 to 65535"
+}
+
+type Cut = Gain where it <= 0
+type Loose = Gain where -99 <= it <= 99
+type Hertz = distinct Int where 20 <= it <= 20_000
+type Positive = F64 where it > 0.0
+
+data Layered { cut: Cut, loose: Loose, hertz: Hertz, gentle: Gain, ratio: Positive }
+  where gentle >= -3, gentle <= 3, ratio >= 0.0
+
+test "several ranges on one field leave the tightest" {
+  expect ranges<Layered>() == ["-15 to 0", "-15 to 15", "20 to 20000", "-3 to 3", "above 0.0"]
+}
+
+const widest = 2.50
+type Decibels = Decimal(1)
+type Trim = Decibels where -18 <= it <= 18.5
+type Width = F32 where 0.1 <= it < widest
+type Attack = Duration where 50us <= it <= 1.5s
+type Offset = F64 where -2e1 <= it <= 1_000.0
+type Label = Text where it.size <= 8
+
+data Varied { trim: Trim, width: Width, attack: Attack, offset: Offset, label: Label }
+
+test "a range may be of decimals, floats or durations" {
+  expect ranges<Varied>()
+    == ["-18 to 18.5", "at least 0.1 and below 2.5", "50us to 1.5s", "-2e1 to 1000.0", "unlimited"]
+
+  expect range_of<Varied>("attack").low?.amount == 0.00005
+  expect range_of<Varied>("offset").low?.amount == -20.0
+  expect range_of<Varied>("width").high == Bound { text: "2.5", amount: 2.5, is_open: true }
+}
+
+type Early = Duration where -5ms <= it <= 1h
+const longest = 2500ms
+type Held = Duration where it <= longest
+
+data Timed { early: Early, held: Held }
+
+test "a duration's bound may be negative, or a constant" {
+  expect range_of<Timed>("early").low?.amount == -0.005
+  expect range_of<Timed>("early").high?.amount == 3600.0
+  expect range_of<Timed>("held").high?.amount == 2.5
+}
