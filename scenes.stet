@@ -3,7 +3,9 @@
 pub module
 
 import ./core/field
+import ./core/path
 import ./core/range
+import ./core/scope
 import ./core/strip
 
 // Any `data` record of numbers, Bools, Text, Durations, records, arrays and variants is Recallable.
@@ -14,9 +16,16 @@ pub type Field = field.Field
 pub type Kind = field.Kind
 pub type Range = range.Range
 pub type Bound = range.Bound
+pub type Scope<S: Recallable> = scope.Scope<S>
+pub type UnknownPath = scope.UnknownPath
 
 // Describes every field of a strip type, in the order that they're declared.
 pub fn fields<S: Recallable>() -> List<Field> { S.fields("") }
 
 // The path of every field of a strip type, such as "eq.bands.2.gain".
 pub fn paths<S: Recallable>() -> List<Text> { fields<S>().map(each => each.path) }
+
+// The paths that have fields below them, such as "eq" and "eq.bands.2", each before its children.
+pub fn parent_paths<S: Recallable>() -> List<Text> {
+  Set.of(paths<S>().flat_map(each => path.parents(each))).keys()
+}

@@ -11,3 +11,19 @@ pub fn item(parent: Str, index: Int) -> Text { child(parent, "{index}") }
 pub fn member(parent: Str, name: Str, index: Int) -> Text {
   if name.is_empty() { item(parent, index) } else { child(parent, name) }
 }
+
+// Whether a path is the same as another, or below it. So "eq.on" is within "eq", but "eq_linked"
+// isn't, and nor is "sends.10" within "sends.1".
+pub fn is_within(path: Str, parent: Str) -> Bool {
+  path.starts_with(parent) and (path.size == parent.size or path[parent.size] == '.')
+}
+
+// The paths above one, from the top down, leaving out the strip's own.
+pub fn parents(path: Str) -> List<Text> {
+  var found = List<Text>()
+  for at, byte in path.bytes {
+    if byte == '.' { found.push(path[..at]) }
+  }
+
+  found
+}

@@ -1,0 +1,49 @@
+import scenes { Recallable, Scope, UnknownPath }
+import ./console { Strip }
+
+fn covered<S: Recallable>(scope: Scope<S>) -> List<Text> {
+  scenes.paths<S>().filter(path => scope.covers(path))
+}
+
+test "the parents' paths are derived too" {
+  expect scenes.parent_paths<Strip>()
+    == ["preamp", "eq", "eq.bands", "eq.bands.0", "eq.bands.1", "eq.bands.2", "filters"]
+}
+
+test "a field's path covers that field alone" {
+  path = each(scenes.paths<Strip>())
+  expect covered(Scope<Strip>.of([path])) == [path]
+}
+
+test "a parent covers every field below it, and none that only starts with its name" {
+  expect covered(Scope<Strip>.of(["eq"])) == [
+    "eq.on", "eq.bands.0.gain", "eq.bands.0.shape", "eq.bands.1.gain", "eq.bands.1.shape",
+    "eq.bands.2.gain", "eq.bands.2.shape",
+  ]
+}
+
+data Sends { sends: [(Bool, Int); 12] }
+
+test "send 1 doesn't cover send 10" {
+  expect covered(Scope<Sends>.of(["sends.1"])) == ["sends.1.0", "sends.1.1"]
+}
+
+test "paths may overlap, and be in any order" {
+  expect covered(Scope<Strip>.of(["fader", "preamp.gain", "preamp", "fader"]))
+    == ["preamp.gain", "preamp.phantom", "fader"]
+}
+
+test "the full scope covers everything, and an empty one nothing" {
+  expect covered(Scope<Strip>.full()) == scenes.paths<Strip>()
+  expect covered(Scope<Strip>.of([])).is_empty()
+}
+
+test "a path that names nothing is refused" {
+  wrong = each("", ".", "e", "EQ", "eq.", ".eq", "eq..on", "eq.bands.3", "eq.bands.01", "fader.x")
+  expect Scope<Strip>.of(["fader", wrong]) fails UnknownPath { path } and path == wrong
+}
+
+test "a scope can be made from derived paths" {
+  chosen = scenes.paths<Strip>().filter(path => path != "preamp.gain")
+  expect covered(Scope<Strip>.of(chosen)) == chosen
+}
