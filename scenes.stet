@@ -2,11 +2,14 @@
 
 pub module
 
+import bytes { Bytes }
+import json { Json }
 import ./core/field
 import ./core/path
 import ./core/range
 import ./core/scope
 import ./core/strip
+import ./core/value
 
 // Any `data` record of numbers, Bools, Text, Durations, records, arrays and variants is Recallable.
 // A record with private fields opts in by `pub Strip is Recallable { may read, build }`.
@@ -18,6 +21,14 @@ pub type Range = range.Range
 pub type Bound = range.Bound
 pub type Scope<S: Recallable> = scope.Scope<S>
 pub type UnknownPath = scope.UnknownPath
+pub type Value = value.Value
+
+// One strip as a scene keeps it, with a value under each field's path. Another build may have
+// stored it, so nothing in it is trusted until it's recalled.
+pub data StoredStrip { values: Map<Text, Value> }
+
+StoredStrip is Json
+StoredStrip is Bytes
 
 // Describes every field of a strip type, in the order that they're declared.
 pub fn fields<S: Recallable>() -> List<Field> { S.fields("") }
@@ -28,4 +39,10 @@ pub fn paths<S: Recallable>() -> List<Text> { fields<S>().map(each => each.path)
 // The paths that have fields below them, such as "eq" and "eq.bands.2", each before its children.
 pub fn parent_paths<S: Recallable>() -> List<Text> {
   Set.of(paths<S>().flat_map(each => path.parents(each))).keys()
+}
+
+pub fn store<S: Recallable>(live: S) -> StoredStrip {
+  var values = Map<Text, Value>()
+  live.store("", edit values)
+  StoredStrip { values }
 }

@@ -18,3 +18,20 @@ pub data Strip {
   filters: Filters = Filters {},
   fader: Level = 0.0,
 }
+
+pub type Decibels = Decimal(1)
+pub type Trim = Decibels where -18 <= it <= 18
+pub type Attack = Duration where 50us <= it <= 200ms
+pub type Hertz = distinct u16 where 20 <= it <= 20_000
+
+// A field of each type that Strip doesn't have.
+pub data Exotic {
+  trim: Trim = 0,
+  attack: Attack = 10ms,
+  pitch: Hertz = 440,
+  width: F32 = 1.0,
+  ceiling: F64 = 0.0,
+  buses: u64 = 0,
+  signed: (i8, i16, i32, i128) = (0, 0, 0, 0),
+  serial: u32 = 0,
+}

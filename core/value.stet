@@ -1,0 +1,18 @@
+// Stored settings. They don't depend on the strip's type, so one build can read another's.
+
+pub type Value =
+  | flag(Bool)
+  | whole(i128)
+  | real(F64)
+  | decimal(Text)  // Its digits, as in "-4.5".
+  | microseconds(Int)
+  | text(Text)
+  | choice(Text)  // The name of a case, so that a later build may add cases or reorder them.
+
+// Each value is under its field's path.
+pub type Values = Map<Text, Value>
+
+pub fn add(edit values: Values, at: Str, take value: Value) {
+  if values.has(at) { panic("no two fields have the same path") }
+  values[at] = value
+}
