@@ -7,6 +7,7 @@ import json { Json }
 import ./core/field
 import ./core/path
 import ./core/range
+import ./core/refusal
 import ./core/scope
 import ./core/strip
 import ./core/value
@@ -22,6 +23,8 @@ pub type Bound = range.Bound
 pub type Scope<S: Recallable> = scope.Scope<S>
 pub type UnknownPath = scope.UnknownPath
 pub type Value = value.Value
+pub type Refusal = refusal.Refusal
+pub type Reason = refusal.Reason
 
 // One strip as a scene keeps it, with a value under each field's path. Another build may have
 // stored it, so nothing in it is trusted until it's recalled.
@@ -45,4 +48,16 @@ pub fn store<S: Recallable>(live: S) -> StoredStrip {
   var values = Map<Text, Value>()
   live.store("", edit values)
   StoredStrip { values }
+}
+
+// Copies the stored fields that are in scope into the live strip. If any of them doesn't fit, the
+// recall is refused, and the live strip doesn't change at all.
+pub fn recall<S: Recallable>(edit live: S, stored: StoredStrip, scope: Scope<S>) fails Refusal {
+  live = S.recalled(copy live, "", stored.in_scope(scope))
+}
+
+fn StoredStrip.in_scope<S: Recallable>(self, scope: Scope<S>) -> Map<Text, Value> {
+  var changes = copy @values
+  changes.retain((at, _) => scope.covers(at))
+  changes
 }

@@ -1,7 +1,8 @@
 // Goes through a strip's type by its parts. Each shape of type has a block here.
-import type_parts { Array, Nothing }
+import type_parts { Array, Nothing, Unmet }
 import ./field { Field }
 import ./path
+import ./refusal { Refusal }
 import ./setting { Setting }
 import ./value { Values }
 
@@ -12,6 +13,11 @@ pub trait Recallable: Owned + Copy reads, builds {
   // Adds the value of each field at or below a path.
   store(self, at: Str, edit values: Values)
 
+  // The value that this part of a strip has after a recall. Each field takes its value from
+  // `changes` if that has one, and otherwise from `live`. It's built anew and not edited, so that
+  // every `where` is tested before anything changes.
+  recalled(live: Self?, at: Str, changes: Values) -> Self fails Refusal
+
   else "A strip can hold numbers, Bools, Text, Durations, records, arrays and variants."
 }
 
@@ -19,12 +25,23 @@ every Setting is Recallable {
   fn fields(at: Str) -> List<Field> { [Field { path: at, kind: Self.kind(), range: Self.range() }] }
 
   fn store(self, at: Str, edit values: Values) { value.add(edit values, at, @value()) }
+
+  fn recalled(live: Self?, at: Str, changes: Values) -> Self fails Refusal {
+    stored = changes.get(at) else return kept(live, at)
+    Self.from_value(stored) catch reason { fail Refusal { path: at, reason, range: Self.range() } }
+  }
 }
 
 every Decimal is Recallable {
   fn fields(at: Str) -> List<Field> { [Field { path: at, kind: :decimal }] }
 
   fn store(self, at: Str, edit values: Values) { value.add(edit values, at, :decimal(@text())) }
+
+  fn recalled(live: Self?, at: Str, changes: Values) -> Self fails Refusal {
+    stored = changes.get(at) else return kept(live, at)
+    :decimal(digits) = stored else fail Refusal { path: at, reason: :wrong_kind(stored) }
+    Self.read(digits) else fail Refusal { path: at, reason: :inexact(stored) }
+  }
 }
 
 // A refined or distinct type has the same path as the type beneath it.
@@ -38,6 +55,17 @@ every wrapper of Recallable is Recallable {
 
   fn store(self, at: Str, edit values: Values) {
     for part in Self { self[part].store(at, edit values) }
+  }
+
+  fn recalled(live: Self?, at: Str, changes: Values) -> Self fails Refusal {
+    Self { for part<F> => F.recalled(live.map(all => all[part]), at, changes) } catch failure {
+      refused = match failure {
+        Refusal(below) => below
+        Unmet(unmet) => refusal.for_rule(Self.facts.rules[unmet.rule], at, changes)
+      }
+
+      fail refused.with_range_from(Self.fields(at))
+    }
   }
 }
 
@@ -57,6 +85,20 @@ every record of Recallable is Recallable {
       self[part].store(path.member(at, part.name, part.index), edit values)
     }
   }
+
+  fn recalled(live: Self?, at: Str, changes: Values) -> Self fails Refusal {
+    Self {
+      for part<F> =>
+        F.recalled(live.map(all => all[part]), path.member(at, part.name, part.index), changes)
+    } catch failure {
+      refused = match failure {
+        Refusal(below) => below
+        Unmet(unmet) => refusal.for_rule(Self.facts.rules[unmet.rule], at, changes)
+      }
+
+      fail refused.with_range_from(Self.fields(at))
+    }
+  }
 }
 
 Array<T: Recallable, n> is Recallable {
@@ -68,6 +110,17 @@ Array<T: Recallable, n> is Recallable {
 
   fn store(self, at: Str, edit values: Values) {
     for index, item in self { item.store(path.item(at, index), edit values) }
+  }
+
+  fn recalled(live: Self?, at: Str, changes: Values) -> Self fails Refusal {
+    if n == 0 { return kept(live, at) }
+
+    var items = [T.recalled(live.map(all => all[0]), path.item(at, 0), changes); n]
+    for index in 1..n {
+      items[index] = T.recalled(live.map(all => all[index]), path.item(at, index), changes)
+    }
+
+    items
   }
 }
 
@@ -83,4 +136,18 @@ every variant of Nothing is Recallable {
       for case(_) => value.add(edit values, at, :choice(case.name))
     }
   }
+
+  fn recalled(live: Self?, at: Str, changes: Values) -> Self fails Refusal {
+    stored = changes.get(at) else return kept(live, at)
+    :choice(name) = stored else fail Refusal { path: at, reason: :wrong_kind(stored) }
+    for case in Self {
+      if case.name == name { return case { for _ => never } }
+    }
+
+    fail Refusal { path: at, reason: :unknown_choice(name) }
+  }
+}
+
+fn kept<T: Copy>(live: T?, at: Str) -> T fails Refusal {
+  live else fail Refusal { path: at, reason: :missing }
 }

@@ -1,4 +1,6 @@
 // Stored settings. They don't depend on the strip's type, so one build can read another's.
+import bytes { Bytes }
+import json { Json }
 
 pub type Value =
   | flag(Bool)
@@ -8,6 +10,22 @@ pub type Value =
   | microseconds(Int)
   | text(Text)
   | choice(Text)  // The name of a case, so that a later build may add cases or reorder them.
+
+Value is Json
+Value is Bytes
+
+Value is Shown {
+  fn text(self) -> Text {
+    match self {
+      :flag(is_on) => "{is_on}"
+      :whole(number) => "{number}"
+      :real(number) => "{number}"
+      :microseconds(count) => "{count}us"
+      :text(text) => "\"{text}\""
+      :decimal(words) | :choice(words) => words
+    }
+  }
+}
 
 // Each value is under its field's path.
 pub type Values = Map<Text, Value>
