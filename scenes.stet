@@ -33,6 +33,15 @@ pub data StoredStrip { values: Map<Text, Value> }
 StoredStrip is Json
 StoredStrip is Bytes
 
+// Where a recalled scene and the live strip differed in their fields, within the scope. Both lists
+// are empty if this build stored the scene.
+pub data Recalled {
+  // The strip's fields that the scene has no value for. They weren't changed.
+  not_in_scene: List<Text> = [],
+  // The scene's values that the strip has no field for. They were left out.
+  not_in_strip: List<Text> = [],
+}
+
 // Describes every field of a strip type, in the order that they're declared.
 pub fn fields<S: Recallable>() -> List<Field> { S.fields("") }
 
@@ -52,8 +61,16 @@ pub fn store<S: Recallable>(live: S) -> StoredStrip {
 
 // Copies the stored fields that are in scope into the live strip. If any of them doesn't fit, the
 // recall is refused, and the live strip doesn't change at all.
-pub fn recall<S: Recallable>(edit live: S, stored: StoredStrip, scope: Scope<S>) fails Refusal {
-  live = S.recalled(copy live, "", stored.in_scope(scope))
+pub fn recall<S: Recallable>(edit live: S, stored: StoredStrip, scope: Scope<S>) -> Recalled
+    fails Refusal {
+  changes = stored.in_scope(scope)
+  live = S.recalled(copy live, "", changes)
+
+  present = store(live).in_scope(scope)
+  Recalled {
+    not_in_scene: present.keys().filter(at => not changes.has(at)),
+    not_in_strip: changes.keys().filter(at => not present.has(at)),
+  }
 }
 
 fn StoredStrip.in_scope<S: Recallable>(self, scope: Scope<S>) -> Map<Text, Value> {

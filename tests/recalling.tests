@@ -3,32 +3,32 @@ import ./console { Exotic, Strip }
 
 test "the equaliser and fader are recalled, and nothing else" (before: Strip, saved: Strip) {
   var live = before
-  scenes.recall(edit live, scenes.store(saved), Scope.of(["eq", "fader"]))
+  _ = scenes.recall(edit live, scenes.store(saved), Scope.of(["eq", "fader"]))
   expect live == Strip { ..before, eq: saved.eq, fader: saved.fader }
 }
 
 test "one band's gain is recalled alone" (before: Strip, saved: Strip) {
   var live = before, expected = before
   expected.eq.bands[2].gain = saved.eq.bands[2].gain
-  scenes.recall(edit live, scenes.store(saved), Scope.of(["eq.bands.2.gain"]))
+  _ = scenes.recall(edit live, scenes.store(saved), Scope.of(["eq.bands.2.gain"]))
   expect live == expected
 }
 
 test "the full scope makes the live strip equal the stored one" (before: Strip, saved: Strip) {
   var live = before
-  scenes.recall(edit live, scenes.store(saved), Scope.full())
+  _ = scenes.recall(edit live, scenes.store(saved), Scope.full())
   expect live == saved
 }
 
 test "every type of field is recalled exactly" (before: Exotic, saved: Exotic) {
   var live = before
-  scenes.recall(edit live, scenes.store(saved), Scope.full())
+  _ = scenes.recall(edit live, scenes.store(saved), Scope.full())
   expect "{live}" == "{saved}"  // A NaN prints the same, though it doesn't equal itself.
 }
 
 test "an empty scope changes nothing" (before: Strip, saved: Strip) {
   var live = before
-  scenes.recall(edit live, scenes.store(saved), Scope.of([]))
+  _ = scenes.recall(edit live, scenes.store(saved), Scope.of([]))
   expect live == before
 }
 
@@ -36,6 +36,6 @@ data Bare { spare: [Bool; 0], level: Int }
 
 test "an array may be empty" {
   var live = Bare { spare: [], level: 1 }
-  scenes.recall(edit live, scenes.store(Bare { spare: [], level: 2 }), Scope.full())
+  _ = scenes.recall(edit live, scenes.store(Bare { spare: [], level: 2 }), Scope.full())
   expect live.level == 2
 }

@@ -5,7 +5,7 @@ import ./console { Exotic, Filters, Gain, Preamp, Strip }
 fn outcome<S: Recallable>(strip: S, path: Str, take value: Value) -> Text {
   var live = strip, stored = scenes.store(strip)
   stored.values[path] = value
-  scenes.recall(edit live, stored, Scope.full()) catch refusal { return "{refusal}" }
+  _ = scenes.recall(edit live, stored, Scope.full()) catch refusal { return "{refusal}" }
   "recalled"
 }
 
@@ -74,7 +74,7 @@ test "a value of another kind is refused" {
 test "a bad value that's out of scope doesn't stop the rest" {
   var live = Strip {}, stored = scenes.store(Strip { fader: -3.0 })
   stored.values["preamp.gain"] = :whole(99)
-  scenes.recall(edit live, stored, Scope.of(["fader"]))
+  _ = scenes.recall(edit live, stored, Scope.of(["fader"]))
   expect live == Strip { fader: -3.0 }
 }
 
@@ -93,7 +93,7 @@ test "a rule about two fields is tested on the strip as it would be" {
 
   expect live == before
 
-  scenes.recall(edit live, stored, Scope.of(["filters"]))
+  _ = scenes.recall(edit live, stored, Scope.of(["filters"]))
   expect live.filters == Filters { low: 200, high: 900 }
 }
 

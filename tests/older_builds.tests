@@ -1,0 +1,59 @@
+import json
+import scenes { Recalled, Refusal, Scope, StoredStrip }
+import ./console { Band, Strip }
+
+// An earlier build of Strip. It had wider gains, two bands, a pad, and no filters. Its fields and
+// its shapes were in another order.
+type OldGain = Int where -18 <= it <= 18
+type OldShape = shelf | bell
+data OldBand { shape: OldShape = :bell, gain: OldGain = 0 }
+data OldEqualiser { bands: [OldBand; 2] }
+data OldPreamp { gain: Int = 30, pad: Bool = true }
+data OldStrip { fader: F64 = -5.0, eq: OldEqualiser, preamp: OldPreamp = OldPreamp {} }
+
+fn from_show_file(first_band: OldBand) -> StoredStrip {
+  strip = OldStrip { eq: OldEqualiser { bands: [first_band, OldBand {}] } }
+  json.decode<StoredStrip>(json.encode(scenes.store(strip)))
+}
+
+test "settings that the older build didn't have are left alone" (before: Strip) {
+  var live = before, expected = before
+  expected.fader = -5.0
+  expected.preamp.gain = 30
+  expected.eq.bands[0] = Band { gain: 9, shape: :shelf }
+  expected.eq.bands[1] = Band { gain: 0, shape: :bell }
+
+  _ = scenes.recall(edit live, from_show_file(OldBand { shape: :shelf, gain: 9 }), Scope.full())
+  expect live == expected
+}
+
+test "a recall says what didn't match, within its scope" {
+  var live = Strip {}
+  expect scenes.recall(edit live, from_show_file(OldBand {}), Scope.of(["preamp", "fader"]))
+    == Recalled { not_in_scene: ["preamp.phantom"], not_in_strip: ["preamp.pad"] }
+
+  expect scenes.recall(edit live, from_show_file(OldBand {}), Scope.of(["fader"])) == Recalled {}
+  expect scenes.recall(edit live, scenes.store(Strip {}), Scope.full()) == Recalled {}
+}
+
+test "a gain that only the older build allowed is refused" (before: Strip) {
+  var live = copy before
+  expect scenes.recall(
+    edit live,
+    from_show_file(OldBand { gain: -18 }),
+    Scope.full(),
+  ) fails Refusal { path, range, .. }
+    and path == "eq.bands.0.gain"
+    and "{range}" == "-15 to 15"
+
+  expect live == before
+}
+
+test "a setting that has since become a group isn't guessed at" (before: Strip) {
+  var live = copy before
+  stored = StoredStrip { values: Map.of_pairs([("filters", :flag(true))]) }
+  expect scenes.recall(edit live, stored, Scope.of(["filters"]))
+    == Recalled { not_in_scene: ["filters.low", "filters.high"], not_in_strip: ["filters"] }
+
+  expect live == before
+}
