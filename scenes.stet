@@ -12,7 +12,7 @@ import ./core/scope
 import ./core/strip
 import ./core/value
 
-// Any `data` record of numbers, Bools, Text, Durations, records, arrays and variants is Recallable.
+// Any `data` record of numbers, Bools, Text, Durations, records, arrays, Lists and variants is one.
 // A record with private fields opts in by `pub Strip is Recallable { may read, build }`.
 pub trait Recallable = strip.Recallable
 

@@ -3,7 +3,7 @@ import type_parts { Rule }
 import ./path
 import ./range { Range }
 
-pub type Kind = flag | whole | real | decimal | duration | text | choice(List<Text>)
+pub type Kind = flag | whole | real | decimal | duration | text | choice(List<Text>) | list
 
 // Only a number, a decimal or a duration has a limited range.
 pub data Field { path: Text, kind: Kind, range: Range = Range {} }

@@ -12,6 +12,13 @@ pub fn member(parent: Str, name: Str, index: Int) -> Text {
   if name.is_empty() { item(parent, index) } else { child(parent, name) }
 }
 
+// The path of one of the values that a variant's case holds, as in "insert.delay.time". The case's
+// name is in it so that one case's settings are never taken for another's.
+pub fn held(variant: Str, case_name: Str, case_size: Int, name: Str, index: Int) -> Text {
+  at = child(variant, case_name)
+  if case_size == 1 and name.is_empty() { at } else { member(at, name, index) }
+}
+
 // Whether a path is the same as another, or below it. So "eq.on" is within "eq", but "eq_linked"
 // isn't, and nor is "sends.10" within "sends.1".
 pub fn is_within(path: Str, parent: Str) -> Bool {

@@ -1,5 +1,5 @@
 // Goes through a strip's type by its parts. Each shape of type has a block here.
-import type_parts { Array, Nothing, Unmet }
+import type_parts { Array, Unmet }
 import ./field { Field }
 import ./path
 import ./refusal { Refusal }
@@ -18,7 +18,7 @@ pub trait Recallable: Owned + Copy reads, builds {
   // every `where` is tested before anything changes.
   recalled(live: Self?, at: Str, changes: Values) -> Self fails Refusal
 
-  else "A strip can hold numbers, Bools, Text, Durations, records, arrays and variants."
+  else "A strip can hold numbers, Bools, Text, Durations, records, arrays, Lists and variants."
 }
 
 every Setting is Recallable {
@@ -87,9 +87,16 @@ every record of Recallable is Recallable {
   }
 
   fn recalled(live: Self?, at: Str, changes: Values) -> Self fails Refusal {
+    // If the scene brings in a record that the live strip doesn't have, such as an inserted
+    // effect, the settings that it lacks start at their defaults.
+    is_new = live is none and value.has_any_within(changes, at)
+
     Self {
-      for part<F> =>
-        F.recalled(live.map(all => all[part]), path.member(at, part.name, part.index), changes)
+      for part<F> => F.recalled(
+        if is_new { part.default() } else { live.map(all => all[part]) },
+        path.member(at, part.name, part.index),
+        changes,
+      )
     } catch failure {
       refused = match failure {
         Refusal(below) => below
@@ -124,7 +131,8 @@ Array<T: Recallable, n> is Recallable {
   }
 }
 
-every variant of Nothing is Recallable {
+// A variant or an optional is one field, since what's below it depends on its case.
+every variant of Recallable is Recallable {
   fn fields(at: Str) -> List<Field> {
     var names = List<Text>()
     for case in Self { names.push(case.name) }
@@ -133,7 +141,12 @@ every variant of Nothing is Recallable {
 
   fn store(self, at: Str, edit values: Values) {
     match self {
-      for case(_) => value.add(edit values, at, :choice(case.name))
+      for case(held) => {
+        value.add(edit values, at, :choice(case.name))
+        for part in case {
+          held[part].store(path.held(at, case.name, case.size, part.name, part.index), edit values)
+        }
+      }
     }
   }
 
@@ -141,10 +154,47 @@ every variant of Nothing is Recallable {
     stored = changes.get(at) else return kept(live, at)
     :choice(name) = stored else fail Refusal { path: at, reason: :wrong_kind(stored) }
     for case in Self {
-      if case.name == name { return case { for _ => never } }
+      if case.name == name {
+        return case {
+          for part<F> => F.recalled(
+            if live is some(case(held)) { held[part] } else { none },
+            path.held(at, case.name, case.size, part.name, part.index),
+            changes,
+          )
+        }
+      }
     }
 
     fail Refusal { path: at, reason: :unknown_choice(name) }
+  }
+}
+
+// A list is one field too, since its items depend on its size.
+List<T: Recallable> is Recallable {
+  fn fields(at: Str) -> List<Field> { [Field { path: at, kind: :list }] }
+
+  fn store(self, at: Str, edit values: Values) {
+    value.add(edit values, at, :count(@size))
+    for index, item in self { item.store(path.item(at, index), edit values) }
+  }
+
+  fn recalled(live: Self?, at: Str, changes: Values) -> Self fails Refusal {
+    stored = changes.get(at) else return kept(live, at)
+    :count(size) = stored else fail Refusal { path: at, reason: :wrong_kind(stored) }
+
+    // The size may be damaged, so nothing is reserved for it.
+    var items = List<T>()
+    for index in 0..size {
+      items.push(
+        T.recalled(
+          if live is some(all) { all.get(index) } else { none },
+          path.item(at, index),
+          changes,
+        )
+      )
+    }
+
+    items
   }
 }
 

@@ -1,6 +1,7 @@
 // Stored settings. They don't depend on the strip's type, so one build can read another's.
 import bytes { Bytes }
 import json { Json }
+import ./path
 
 pub type Value =
   | flag(Bool)
@@ -10,6 +11,7 @@ pub type Value =
   | microseconds(Int)
   | text(Text)
   | choice(Text)  // The name of a case, so that a later build may add cases or reorder them.
+  | count(Size)   // How many items a list has.
 
 Value is Json
 Value is Bytes
@@ -23,6 +25,7 @@ Value is Shown {
       :microseconds(count) => "{count}us"
       :text(text) => "\"{text}\""
       :decimal(words) | :choice(words) => words
+      :count(size) => "a list of {size}"
     }
   }
 }
@@ -33,4 +36,8 @@ pub type Values = Map<Text, Value>
 pub fn add(edit values: Values, at: Str, take value: Value) {
   if values.has(at) { panic("no two fields have the same path") }
   values[at] = value
+}
+
+pub fn has_any_within(values: Values, parent: Str) -> Bool {
+  values.any((at, _) => path.is_within(at, parent))
 }

@@ -1,0 +1,72 @@
+// Fields whose contents vary: optionals, variants that hold values, and lists.
+import scenes { Recalled, Refusal, Scope }
+import ./console { Gain }
+
+pub data Gate { threshold: Gain = 0, hold: u8 = 50 }
+pub type Insert = off | gate(Gate) | delay(time: u16, mix: u8)
+pub data Rack { insert: Insert = :off, trim: Gain? = none, gates: List<Gate> = [] }
+
+test "each is one field" {
+  expect scenes.paths<Rack>() == ["insert", "trim", "gates"]
+  expect Scope<Rack>.of(["insert.gate"]) fails
+}
+
+test "what they hold is stored below their paths" {
+  rack = Rack { insert: :delay(time: 9, mix: 1), trim: 3, gates: [Gate {}] }
+  expect scenes.store(rack).values.keys() == [
+    "insert", "insert.delay.time", "insert.delay.mix", "trim", "trim.some",
+    "gates", "gates.0.threshold", "gates.0.hold",
+  ]
+}
+
+test "each is recalled whole, or left whole" (before: Rack, saved: Rack) {
+  var live = before
+  expect scenes.recall(edit live, scenes.store(saved), Scope.of(["insert"])) == Recalled {}
+  expect live == Rack { ..before, insert: saved.insert }
+  expect scenes.recall(edit live, scenes.store(saved), Scope.full()) == Recalled {}
+  expect live == saved
+}
+
+test "a value inside one has to be in range" (before: Rack) {
+  var live = copy before
+  var stored = scenes.store(Rack { insert: :gate(Gate {}), trim: 3, gates: [Gate {}] })
+  wrong = each("insert.gate.threshold", "trim.some", "gates.0.threshold")
+  stored.values[wrong] = :whole(16)
+
+  expect scenes.recall(edit live, stored, Scope.full()) fails Refusal { path, range, .. }
+    and path == wrong
+    and "{range}" == "-15 to 15"
+
+  expect live == before
+}
+
+test "a setting that an older gate lacked keeps its live value, or else starts at its default" {
+  var stored = scenes.store(Rack { insert: :gate(Gate { threshold: 4 }) })
+  _ = stored.values.swap_remove("insert.gate.hold")
+
+  var gated = Rack { insert: :gate(Gate { hold: 7 }) }, bare = Rack {}
+  expect scenes.recall(edit gated, stored, Scope.full()).not_in_scene == ["insert.gate.hold"]
+  expect scenes.recall(edit bare, stored, Scope.full()).not_in_scene == ["insert.gate.hold"]
+  expect gated.insert == :gate(Gate { threshold: 4, hold: 7 })
+  expect bare.insert == :gate(Gate { threshold: 4, hold: 50 })
+}
+
+test "with no live value and no default, the recall is refused" {
+  var live = Rack {}, stored = scenes.store(Rack { insert: :delay(time: 9, mix: 1) })
+  _ = stored.values.swap_remove("insert.delay.mix")
+  expect scenes.recall(edit live, stored, Scope.full()) fails Refusal {
+    path: "insert.delay.mix",
+    reason: :missing,
+    ..,
+  }
+}
+
+test "a damaged count doesn't fill a list with defaults" {
+  var live = Rack {}, stored = scenes.store(Rack { gates: [Gate {}] })
+  stored.values["gates"] = :count(1 << 50)
+  expect scenes.recall(edit live, stored, Scope.full()) fails Refusal {
+    path: "gates.1.threshold",
+    reason: :missing,
+    ..,
+  }
+}
