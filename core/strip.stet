@@ -1,5 +1,5 @@
 // Goes through a strip's type by its parts. Each shape of type has a block here.
-import type_parts { Array, Unmet }
+import type_parts { Array, Refused, Unmet }
 import ./field { Field }
 import ./path
 import ./refusal { Refusal }
@@ -70,6 +70,8 @@ every wrapper of Recallable is Recallable {
 }
 
 every record of Recallable is Recallable {
+  const has_every_field: Bool = require_no_skips(Self.facts.name, Self.facts.skipped)
+
   fn fields(at: Str) -> List<Field> {
     var found = List<Field>()
     for part<F> in Self {
@@ -87,6 +89,8 @@ every record of Recallable is Recallable {
   }
 
   fn recalled(live: Self?, at: Str, changes: Values) -> Self fails Refusal {
+    _ = has_every_field  // Naming it has it checked, when the program is built.
+
     // If the scene brings in a record that the live strip doesn't have, such as an inserted
     // effect, the settings that it lacks start at their defaults.
     is_new = live is none and value.has_any_within(changes, at)
@@ -200,4 +204,13 @@ List<T: Recallable> is Recallable {
 
 fn kept<T: Copy>(live: T?, at: Str) -> T fails Refusal {
   live else fail Refusal { path: at, reason: :missing }
+}
+
+// A skipped field would be rebuilt from its default, and so reset by every recall.
+fn require_no_skips(record: Str, skipped: [Str]) -> Bool fails Refused {
+  if skipped.first() is some(name) {
+    fail Refused { message: "{record} can't skip {name}, since each recall would reset it." }
+  }
+
+  true
 }

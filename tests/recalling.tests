@@ -1,4 +1,4 @@
-import scenes { Scope }
+import scenes { Recallable, Scope }
 import ./console { Exotic, Strip }
 
 test "the equaliser and fader are recalled, and nothing else" (before: Strip, saved: Strip) {
@@ -38,4 +38,13 @@ test "an array may be empty" {
   var live = Bare { spare: [], level: 1 }
   _ = scenes.recall(edit live, scenes.store(Bare { spare: [], level: 2 }), Scope.full())
   expect live.level == 2
+}
+
+pub type Guarded { fader: Int, meter: Int = 0 }
+pub Guarded is Recallable
+
+test "a record with private fields can opt in" {
+  var live = Guarded { fader: 0, meter: 7 }
+  _ = scenes.recall(edit live, scenes.store(Guarded { fader: -6 }), Scope.of(["fader"]))
+  expect live.fader == -6 and live.meter == 7
 }

@@ -1,0 +1,5 @@
+test "a record that skips a field is refused" {
+  expect require_no_skips("Strip", [])
+  expect require_no_skips("Strip", ["meter"]) fails Refused { message, .. }
+    and message == "Strip can't skip meter, since each recall would reset it."
+}
