@@ -33,6 +33,25 @@ pub data StoredStrip { values: Map<Text, Value> }
 StoredStrip is Json
 StoredStrip is Bytes
 
+// A whole console's strips, by channel.
+pub data Scene { strips: List<StoredStrip> }
+
+Scene is Json
+Scene is Bytes
+
+// What became of one channel. Only `recalled` changes its strip.
+pub type Outcome =
+  | recalled(Recalled)
+  | refused(Refusal)
+  | not_chosen
+  | not_stored  // The scene is from a console with fewer channels.
+
+pub data UnknownChannel { channel: Int }
+
+UnknownChannel is Shown {
+  fn text(self) -> Text { "the console has no channel {@channel}" }
+}
+
 // Where a recalled scene and the live strip differed in their fields, within the scope. Both lists
 // are empty if this build stored the scene.
 pub data Recalled {
@@ -71,6 +90,43 @@ pub fn recall<S: Recallable>(edit live: S, stored: StoredStrip, scope: Scope<S>)
     not_in_scene: present.keys().filter(at => not changes.has(at)),
     not_in_strip: changes.keys().filter(at => not present.has(at)),
   }
+}
+
+pub fn store_scene<S: Recallable>(console: [S]) -> Scene {
+  Scene { strips: console.map(live => store(live)) }
+}
+
+// Recalls the chosen channels, which count from 0, and returns an outcome for each of the console's
+// channels. A strip that's refused doesn't stop the others.
+pub fn recall_scene<S: Recallable>(
+  edit console: [S],
+  scene: Scene,
+  channels: [Int],
+  scope: Scope<S>,
+) -> List<Outcome> fails UnknownChannel {
+  if channels.first_where(channel => not 0 <= channel < console.size) is some(channel) {
+    fail UnknownChannel { channel }
+  }
+
+  var outcomes = List<Outcome>()
+  for channel in 0..console.size {
+    outcomes.push(
+      if not channels.has(channel) {
+        :not_chosen
+      } else if scene.strips.get(channel) is some(stored) {
+        try_recall(edit console[channel], stored, scope)
+      } else {
+        :not_stored
+      }
+    )
+  }
+
+  outcomes
+}
+
+fn try_recall<S: Recallable>(edit live: S, stored: StoredStrip, scope: Scope<S>) -> Outcome {
+  recalled = recall(edit live, stored, scope) catch refusal { return :refused(refusal) }
+  :recalled(recalled)
 }
 
 fn StoredStrip.in_scope<S: Recallable>(self, scope: Scope<S>) -> Map<Text, Value> {
