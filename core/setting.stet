@@ -46,20 +46,25 @@ F64 is Setting {
   fn value(self) -> Value { :real(self) }
 
   fn from_value(stored: Value) -> Self fails Reason {
-    :real(number) = stored else fail :wrong_kind(stored)
-    number
+    match stored {
+      :real(number) => number
+      :real32(number) => F64(number)
+      else => fail :wrong_kind(stored)
+    }
   }
 }
 
 F32 is Setting {
   fn kind() -> Kind { :real }
-  fn value(self) -> Value { :real(self) }
+  fn value(self) -> Value { :real32(self) }
 
   fn from_value(stored: Value) -> Self fails Reason {
-    :real(number) = stored else fail :wrong_kind(stored)
-    narrow = F32(number)
-    if F64(narrow) != number and not number.is_nan() { fail :inexact(stored) }
-    narrow
+    match stored {
+      :real32(number) => number
+      :real(number) if F64(F32(number)) == number => F32(number)
+      :real(_) => fail :inexact(stored)
+      else => fail :wrong_kind(stored)
+    }
   }
 }
 

@@ -7,6 +7,7 @@ pub type Value =
   | flag(Bool)
   | whole(i128)
   | real(F64)
+  | real32(F32)
   | decimal(Text)  // Its digits, as in "-4.5".
   | microseconds(Int)
   | text(Text)
@@ -22,6 +23,7 @@ Value is Shown {
       :flag(is_on) => "{is_on}"
       :whole(number) => "{number}"
       :real(number) => "{number}"
+      :real32(number) => "{number}"
       :microseconds(count) => "{count}us"
       :text(text) => "\"{text}\""
       :decimal(words) | :choice(words) => words

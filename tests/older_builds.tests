@@ -57,3 +57,20 @@ test "a setting that has since become a group isn't guessed at" (before: Strip) 
 
   expect live == before
 }
+
+type Width = F32 where 0.5 <= it <= 2.0
+data Limited { width: Width = 1.0 }
+data Narrow { width: F32 }
+data Wide { width: F64 }
+
+test "a float may have changed its size" (narrow: Narrow) {
+  var wide = Wide { width: 1.0 }
+  _ = scenes.recall(edit wide, scenes.store(narrow), Scope.full())
+  expect "{wide.width}" == "{F64(narrow.width)}"
+}
+
+test "a refusal shows an F32 as it was written" {
+  var live = Limited {}
+  expect scenes.recall(edit live, scenes.store(Narrow { width: 2.7 }), Scope.full()) fails refusal
+    and "{refusal}" == "width: 2.7 is outside its range, 0.5 to 2.0"
+}
