@@ -2,6 +2,8 @@
 
 pub module
 
+must be proved
+
 import bytes { Bytes }
 import json { Json }
 import ./core/field
@@ -82,6 +84,18 @@ pub fn store<S: Recallable>(live: S) -> StoredStrip {
 // recall is refused, and the live strip doesn't change at all.
 pub fn recall<S: Recallable>(edit live: S, stored: StoredStrip, scope: Scope<S>) -> Recalled
     fails Refusal {
+  claim if fails { identical(live, old live) }
+  claim if succeeds {
+    live.is_recall_of(some(old live), "", stored.in_scope(scope))
+  }
+
+  // It's refused only if the type has no value that would do.
+  claim every wanted: S {
+    if wanted.is_recall_of(some(old live), "", stored.in_scope(scope)) {
+      succeeds and identical(live, wanted)
+    }
+  }
+
   changes = stored.in_scope(scope)
   live = S.recalled(copy live, "", changes)
 
@@ -130,6 +144,10 @@ fn try_recall<S: Recallable>(edit live: S, stored: StoredStrip, scope: Scope<S>)
 }
 
 fn StoredStrip.in_scope<S: Recallable>(self, scope: Scope<S>) -> Map<Text, Value> {
+  claim every at: Text {
+    identical(result.get(at), if scope.covers(at) { @values.get(at) } else { none })
+  }
+
   var changes = copy @values
   changes.retain((at, _) => scope.covers(at))
   changes

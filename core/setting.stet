@@ -7,8 +7,18 @@ import ./value { Value }
 pub trait Setting: Owned + Copy {
   kind() -> Kind
   range() -> Range { Range {} }
+
   value(self) -> Value
+
+  // Whether a setting has exactly a stored value.
+  spec holds(self, stored: Value) -> Bool { identical(@value(), stored) }
+
+  // It accepts just the values that the type can hold, and doesn't alter them.
   from_value(stored: Value) -> Self fails Reason
+    claim if succeeds { result.holds(stored) }
+    claim every exact: Self {
+      if exact.holds(stored) { succeeds and identical(result, exact) }
+    }
 }
 
 Bool is Setting {
@@ -45,6 +55,14 @@ F64 is Setting {
   fn kind() -> Kind { :real }
   fn value(self) -> Value { :real(self) }
 
+  spec fn holds(self, stored: Value) -> Bool {
+    match stored {
+      :real(number) => identical(self, number)
+      :real32(number) => identical(self, F64(number))
+      else => false
+    }
+  }
+
   fn from_value(stored: Value) -> Self fails Reason {
     match stored {
       :real(number) => number
@@ -57,6 +75,14 @@ F64 is Setting {
 F32 is Setting {
   fn kind() -> Kind { :real }
   fn value(self) -> Value { :real32(self) }
+
+  spec fn holds(self, stored: Value) -> Bool {
+    match stored {
+      :real32(number) => identical(self, number)
+      :real(number) => identical(self, F32(number)) and F64(F32(number)) == number
+      else => false
+    }
+  }
 
   fn from_value(stored: Value) -> Self fails Reason {
     match stored {

@@ -13,10 +13,18 @@ pub trait Recallable: Owned + Copy reads, builds {
   // Adds the value of each field at or below a path.
   store(self, at: Str, edit values: Values)
 
+  // What a recall means: each field that `changes` has a value for holds exactly that value, and
+  // every other field is as it is in `live`.
+  spec is_recall_of(self, live: Self?, at: Str, changes: Values) -> Bool
+
   // The value that this part of a strip has after a recall. Each field takes its value from
   // `changes` if that has one, and otherwise from `live`. It's built anew and not edited, so that
   // every `where` is tested before anything changes.
   recalled(live: Self?, at: Str, changes: Values) -> Self fails Refusal
+    claim if succeeds { result.is_recall_of(live, at, changes) }
+    claim every wanted: Self {
+      if wanted.is_recall_of(live, at, changes) { succeeds and identical(result, wanted) }
+    }
 
   else "A strip can hold numbers, Bools, Text, Durations, records, arrays, Lists and variants."
 }
@@ -25,6 +33,11 @@ every Setting is Recallable {
   fn fields(at: Str) -> List<Field> { [Field { path: at, kind: Self.kind(), range: Self.range() }] }
 
   fn store(self, at: Str, edit values: Values) { value.add(edit values, at, @value()) }
+
+  spec fn is_recall_of(self, live: Self?, at: Str, changes: Values) -> Bool {
+    stored = changes.get(at) else return identical(live, some(self))
+    @holds(stored)
+  }
 
   fn recalled(live: Self?, at: Str, changes: Values) -> Self fails Refusal {
     stored = changes.get(at) else return kept(live, at)
@@ -36,6 +49,11 @@ every Decimal is Recallable {
   fn fields(at: Str) -> List<Field> { [Field { path: at, kind: :decimal }] }
 
   fn store(self, at: Str, edit values: Values) { value.add(edit values, at, :decimal(@text())) }
+
+  spec fn is_recall_of(self, live: Self?, at: Str, changes: Values) -> Bool {
+    stored = changes.get(at) else return identical(live, some(self))
+    stored is :decimal(digits) and Self.read(digits) == self
+  }
 
   fn recalled(live: Self?, at: Str, changes: Values) -> Self fails Refusal {
     stored = changes.get(at) else return kept(live, at)
@@ -55,6 +73,15 @@ every wrapper of Recallable is Recallable {
 
   fn store(self, at: Str, edit values: Values) {
     for part in Self { self[part].store(at, edit values) }
+  }
+
+  spec fn is_recall_of(self, live: Self?, at: Str, changes: Values) -> Bool {
+    for part<F> in Self {
+      before: F? = if live is some(all) { all[part] } else { none }
+      if not self[part].is_recall_of(before, at, changes) { return false }
+    }
+
+    true
   }
 
   fn recalled(live: Self?, at: Str, changes: Values) -> Self fails Refusal {
@@ -86,6 +113,25 @@ every record of Recallable is Recallable {
     for part in Self {
       self[part].store(path.member(at, part.name, part.index), edit values)
     }
+  }
+
+  spec fn is_recall_of(self, live: Self?, at: Str, changes: Values) -> Bool {
+    is_new = live is none and value.has_any_within(changes, at)
+    for part<F> in Self {
+      before: F? = if live is some(all) {
+        all[part]
+      } else if is_new {
+        part.default()
+      } else {
+        none
+      }
+
+      if not self[part].is_recall_of(before, path.member(at, part.name, part.index), changes) {
+        return false
+      }
+    }
+
+    true
   }
 
   fn recalled(live: Self?, at: Str, changes: Values) -> Self fails Refusal {
@@ -123,6 +169,18 @@ Array<T: Recallable, n> is Recallable {
     for index, item in self { item.store(path.item(at, index), edit values) }
   }
 
+  spec fn is_recall_of(self, live: Self?, at: Str, changes: Values) -> Bool {
+    if n == 0 { return live is not none }
+
+    every index in 0..n {
+      self[index].is_recall_of(
+        if live is some(all) { all[index] } else { none },
+        path.item(at, index),
+        changes,
+      )
+    }
+  }
+
   fn recalled(live: Self?, at: Str, changes: Values) -> Self fails Refusal {
     if n == 0 { return kept(live, at) }
 
@@ -154,6 +212,23 @@ every variant of Recallable is Recallable {
     }
   }
 
+  spec fn is_recall_of(self, live: Self?, at: Str, changes: Values) -> Bool {
+    stored = changes.get(at) else return identical(live, some(self))
+    match self {
+      for case(held) => {
+        if not (stored is :choice(name) and name == case.name) { return false }
+
+        for part<F> in case {
+          before: F? = if live is some(case(others)) { others[part] } else { none }
+          below = path.held(at, case.name, case.size, part.name, part.index)
+          if not held[part].is_recall_of(before, below, changes) { return false }
+        }
+
+        true
+      }
+    }
+  }
+
   fn recalled(live: Self?, at: Str, changes: Values) -> Self fails Refusal {
     stored = changes.get(at) else return kept(live, at)
     :choice(name) = stored else fail Refusal { path: at, reason: :wrong_kind(stored) }
@@ -180,6 +255,17 @@ List<T: Recallable> is Recallable {
   fn store(self, at: Str, edit values: Values) {
     value.add(edit values, at, :count(@size))
     for index, item in self { item.store(path.item(at, index), edit values) }
+  }
+
+  spec fn is_recall_of(self, live: Self?, at: Str, changes: Values) -> Bool {
+    stored = changes.get(at) else return identical(live, some(self))
+    stored is :count(size) and size == @size and every index in 0..@size {
+      self[index].is_recall_of(
+        if live is some(all) { all.get(index) } else { none },
+        path.item(at, index),
+        changes,
+      )
+    }
   }
 
   fn recalled(live: Self?, at: Str, changes: Values) -> Self fails Refusal {

@@ -1,0 +1,64 @@
+// A generic function's claims are proved for the types that it's given. This file gives the package
+// a strip with every shape of field, and states the rules again in terms of that strip's own
+// fields.
+import ./scenes { Refusal, Scope, StoredStrip }
+
+pub type Gain = Int where -15 <= it <= 15
+pub type Level = F64 where -90.0 <= it <= 10.0
+pub type Decibels = Decimal(1)
+pub type Trim = Decibels where -18 <= it <= 18
+pub type Attack = Duration where 50us <= it <= 200ms
+pub type Shape = bell | shelf
+
+pub data Preamp { gain: u8, phantom: Bool, trim: Trim } where gain <= 60
+pub data Band { gain: Gain, width: F32, shape: Shape }
+pub data Equaliser { bands: [Band; 4] }
+pub data Gate { threshold: Gain, attack: Attack = 1ms }
+
+pub data Strip {
+  name: Text,
+  preamp: Preamp,
+  eq: Equaliser,
+  gate: Gate?,
+  pan: (i8, i8),
+  groups: List<u8>,
+  fader: Level,
+}
+
+pub fn the_rest_is_left_alone(edit live: Strip, stored: StoredStrip, scope: Scope<Strip>) {
+  claim scope.covers("preamp.gain") or live.preamp.gain == old live.preamp.gain
+  claim scope.covers("preamp.trim") or live.preamp.trim == old live.preamp.trim
+  claim scope.covers("gate") or live.gate == old live.gate
+  claim scope.covers("groups") or live.groups == old live.groups
+  claim scope.covers("fader") or identical(live.fader, old live.fader)
+
+  _ = scenes.recall(edit live, stored, scope) catch _ { return }
+}
+
+pub fn new_settings_are_left_alone(edit live: Strip, stored: StoredStrip, scope: Scope<Strip>) {
+  claim stored.values.has("preamp.phantom") or live.preamp.phantom == old live.preamp.phantom
+  claim stored.values.has("gate") or live.gate == old live.gate
+
+  _ = scenes.recall(edit live, stored, scope) catch _ { return }
+}
+
+pub fn nothing_is_clamped(edit live: Strip, stored: StoredStrip, scope: Scope<Strip>)
+    fails Refusal {
+  claim if scope.covers("preamp.gain") and stored.values.get("preamp.gain") is some(:whole(gain)) {
+    if 0 <= gain <= 60 {
+      fails or live.preamp.gain == gain
+    } else {
+      fails and identical(live, old live)
+    }
+  }
+
+  claim if scope.covers("fader") and stored.values.get("fader") is some(:real(level)) {
+    if -90.0 <= level <= 10.0 {
+      fails or identical(live.fader, level)
+    } else {
+      fails and identical(live, old live)
+    }
+  }
+
+  _ = scenes.recall(edit live, stored, scope)
+}
