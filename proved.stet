@@ -62,3 +62,9 @@ pub fn nothing_is_clamped(edit live: Strip, stored: StoredStrip, scope: Scope<St
 
   _ = scenes.recall(edit live, stored, scope)
 }
+
+pub fn the_full_scope_restores(edit live: Strip, saved: Strip) fails Refusal {
+  claim succeeds and identical(live, saved)
+
+  _ = scenes.recall(edit live, scenes.store(saved), Scope.full())
+}

@@ -75,6 +75,12 @@ pub fn parent_paths<S: Recallable>() -> List<Text> {
 }
 
 pub fn store<S: Recallable>(live: S) -> StoredStrip {
+  claim every changes: Map<Text, Value> {
+    if value.includes(changes, result.values) {
+      every other: S { live.is_recall_of(some(other), "", changes) }
+    }
+  }
+
   var values = Map<Text, Value>()
   live.store("", edit values)
   StoredStrip { values }

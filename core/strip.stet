@@ -4,14 +4,20 @@ import ./field { Field }
 import ./path
 import ./refusal { Refusal }
 import ./setting { Setting }
-import ./value { Values }
+import ./value { Values, includes }
 
 pub trait Recallable: Owned + Copy reads, builds {
   // The fields at or below a path, in the order that they're declared.
   fields(at: Str) -> List<Field>
 
-  // Adds the value of each field at or below a path.
+  // Adds the value of each field at or below a path. Whatever is added later, recalling them gives
+  // this value back.
   store(self, at: Str, edit values: Values)
+    claim every later: Values {
+      if includes(later, values) {
+        includes(later, old values) and every live: Self? { @is_recall_of(live, at, later) }
+      }
+    }
 
   // What a recall means: each field that `changes` has a value for holds exactly that value, and
   // every other field is as it is in `live`.
@@ -166,7 +172,18 @@ Array<T: Recallable, n> is Recallable {
   }
 
   fn store(self, at: Str, edit values: Values) {
-    for index, item in self { item.store(path.item(at, index), edit values) }
+    spec before = values
+    for index, item in self {
+      invariant every later: Values {
+        if includes(later, values) {
+          includes(later, before) and every done in 0..index {
+            every live: T? { self[done].is_recall_of(live, path.item(at, done), later) }
+          }
+        }
+      }
+
+      item.store(path.item(at, index), edit values)
+    }
   }
 
   spec fn is_recall_of(self, live: Self?, at: Str, changes: Values) -> Bool {
@@ -254,7 +271,18 @@ List<T: Recallable> is Recallable {
 
   fn store(self, at: Str, edit values: Values) {
     value.add(edit values, at, :count(@size))
-    for index, item in self { item.store(path.item(at, index), edit values) }
+    spec before = values
+    for index, item in self {
+      invariant every later: Values {
+        if includes(later, values) {
+          includes(later, before) and every done in 0..index {
+            every live: T? { self[done].is_recall_of(live, path.item(at, done), later) }
+          }
+        }
+      }
+
+      item.store(path.item(at, index), edit values)
+    }
   }
 
   spec fn is_recall_of(self, live: Self?, at: Str, changes: Values) -> Bool {

@@ -35,7 +35,17 @@ Value is Shown {
 // Each value is under its field's path.
 pub type Values = Map<Text, Value>
 
+pub spec fn includes(all: Values, few: Values) -> Bool {
+  every at, value in few { identical(all.get(at), some(value)) }
+}
+
 pub fn add(edit values: Values, at: Str, take value: Value) {
+  claim every later: Values {
+    if includes(later, values) {
+      includes(later, old values) and identical(later.get(at), some(old value))
+    }
+  }
+
   if values.has(at) { panic("no two fields have the same path") }
   values[at] = value
 }
