@@ -1,7 +1,10 @@
 // A generic function's claims are proved for the types that it's given. This file gives the package
 // a strip with every shape of field, and states the rules again in terms of that strip's own
 // fields.
-import ./scenes { Refusal, Scope, StoredStrip }
+import ./core/path
+import ./scenes { Refusal, Scene, Scope, StoredStrip }
+
+must be proved
 
 pub type Gain = Int where -15 <= it <= 15
 pub type Level = F64 where -90.0 <= it <= 10.0
@@ -31,6 +34,11 @@ pub fn the_rest_is_left_alone(edit live: Strip, stored: StoredStrip, scope: Scop
   claim scope.covers("gate") or live.gate == old live.gate
   claim scope.covers("groups") or live.groups == old live.groups
   claim scope.covers("fader") or identical(live.fader, old live.fader)
+  claim every band in 0..4 {
+    if path.item("eq.bands", band) returns at and path.member(at, "gain", 0) returns gain {
+      scope.covers(gain) or live.eq.bands[band].gain == (old live).eq.bands[band].gain
+    }
+  }
 
   _ = scenes.recall(edit live, stored, scope) catch _ { return }
 }
@@ -67,4 +75,16 @@ pub fn the_full_scope_restores(edit live: Strip, saved: Strip) fails Refusal {
   claim succeeds and identical(live, saved)
 
   _ = scenes.recall(edit live, scenes.store(saved), Scope.full())
+}
+
+// The equaliser and fader on channels one to eight.
+pub fn a_show_keeps_its_preamps(edit console: [Strip], scene: Scene) {
+  claim every channel, strip in console { strip.preamp == (old console)[channel].preamp }
+  claim every channel in 8..console.size { identical(console[channel], (old console)[channel]) }
+
+  _ = scenes.recall_scene(edit console, scene, [0, 1, 2, 3, 4, 5, 6, 7], Scope.of([
+    "eq", "fader",
+  ])) catch _ {
+    return
+  }
 }

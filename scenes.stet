@@ -124,12 +124,43 @@ pub fn recall_scene<S: Recallable>(
   channels: [Int],
   scope: Scope<S>,
 ) -> List<Outcome> fails UnknownChannel {
+  claim fails == any channel in channels { not 0 <= channel < console.size }
+  claim if fails { identical(console, old console) }
+  claim if succeeds {
+    result.size == console.size and every channel, outcome in result {
+      is_outcome(
+        outcome,
+        (old console)[channel],
+        console[channel],
+        channels.has(channel),
+        scene.strips.get(channel),
+        scope,
+      )
+    }
+  }
+
   if channels.first_where(channel => not 0 <= channel < console.size) is some(channel) {
     fail UnknownChannel { channel }
   }
 
   var outcomes = List<Outcome>()
   for channel in 0..console.size {
+    invariant outcomes.size == channel
+    invariant every later in channel..console.size {
+      identical(console[later], (old console)[later])
+    }
+
+    invariant every done, outcome in outcomes {
+      is_outcome(
+        outcome,
+        (old console)[done],
+        console[done],
+        channels.has(done),
+        scene.strips.get(done),
+        scope,
+      )
+    }
+
     outcomes.push(
       if not channels.has(channel) {
         :not_chosen
@@ -144,7 +175,30 @@ pub fn recall_scene<S: Recallable>(
   outcomes
 }
 
+// What an outcome says about one channel's strip, before and after.
+spec fn is_outcome<S: Recallable>(
+  outcome: Outcome,
+  before: S,
+  after: S,
+  is_chosen: Bool,
+  stored: StoredStrip?,
+  scope: Scope<S>,
+) -> Bool {
+  if not is_chosen { return outcome is :not_chosen and identical(after, before) }
+  found = stored else return outcome is :not_stored and identical(after, before)
+  changes = found.in_scope(scope)
+
+  match outcome {
+    :recalled(_) => after.is_recall_of(some(before), "", changes)
+    :refused(_) => identical(after, before)
+      and every wanted: S { not wanted.is_recall_of(some(before), "", changes) }
+    :not_chosen | :not_stored => false
+  }
+}
+
 fn try_recall<S: Recallable>(edit live: S, stored: StoredStrip, scope: Scope<S>) -> Outcome {
+  claim is_outcome(result, old live, live, true, some(stored), scope)
+
   recalled = recall(edit live, stored, scope) catch refusal { return :refused(refusal) }
   :recalled(recalled)
 }

@@ -22,6 +22,8 @@ pub fn held(variant: Str, case_name: Str, case_size: Int, name: Str, index: Int)
 // Whether a path is the same as another, or below it. So "eq.on" is within "eq", but "eq_linked"
 // isn't, and nor is "sends.10" within "sends.1".
 pub fn is_within(path: Str, parent: Str) -> Bool {
+  claim result == (path == parent or path.starts_with(parent + "."))
+
   path.starts_with(parent) and (path.size == parent.size or path[parent.size] == '.')
 }
 
@@ -33,4 +35,11 @@ pub fn parents(path: Str) -> List<Text> {
   }
 
   found
+}
+
+// Whatever covers a field covers the fields below it.
+pub proof fn children_stay_within(at: Str, name: Str, parent: Str) {
+  require not at.is_empty(), is_within(at, parent)
+
+  claim is_within(child(at, name), parent)
 }

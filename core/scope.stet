@@ -13,11 +13,21 @@ UnknownPath is Shown {
 }
 
 // The scope that covers every field.
-pub fn Scope.full() -> Scope<S> { Scope { is_full: true, paths: [] } }
+pub fn Scope.full() -> Scope<S> {
+  claim every field: Text { result.covers(field) }
+
+  Scope { is_full: true, paths: [] }
+}
 
 // The scope that covers these paths and everything below them. Each is a field's path, or a
 // parent's. They may overlap, and be in any order.
 pub fn Scope.of(paths: [Str]) -> Scope<S> fails UnknownPath {
+  claim if succeeds {
+    every field: Text {
+      result.covers(field) == any chosen in paths { path.is_within(field, chosen) }
+    }
+  }
+
   fields = S.fields("")
   for chosen in paths {
     if not fields.any(field => path.is_within(field.path, chosen)) {
