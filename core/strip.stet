@@ -1,4 +1,5 @@
 // Goes through a strip's type by its parts. Each shape of type has a block here.
+import arrays
 import type_parts { Array, Refused, Unmet }
 import ./field { Field }
 import ./path
@@ -187,8 +188,6 @@ Array<T: Recallable, n> is Recallable {
   }
 
   spec fn is_recall_of(self, live: Self?, at: Str, changes: Values) -> Bool {
-    if n == 0 { return live is not none }
-
     every index in 0..n {
       self[index].is_recall_of(
         if live is some(all) { all[index] } else { none },
@@ -199,14 +198,12 @@ Array<T: Recallable, n> is Recallable {
   }
 
   fn recalled(live: Self?, at: Str, changes: Values) -> Self fails Refusal {
-    if n == 0 { return kept(live, at) }
-
-    var items = [T.recalled(live.map(all => all[0]), path.item(at, 0), changes); n]
-    for index in 1..n {
-      items[index] = T.recalled(live.map(all => all[index]), path.item(at, index), changes)
+    var items = List<T>()
+    for index in 0..n {
+      items.push(T.recalled(live.map(all => all[index]), path.item(at, index), changes))
     }
 
-    items
+    arrays.from_list<n, T>(items) else panic("there's an item for each index")
   }
 }
 

@@ -40,6 +40,15 @@ test "an array may be empty" {
   expect live.level == 2
 }
 
+data Option { bare: Bare? }
+
+test "an empty array may be inside something that the live strip lacks" {
+  var live = Option { bare: none }
+  saved = Option { bare: Bare { spare: [], level: 2 } }
+  _ = scenes.recall(edit live, scenes.store(saved), Scope.full())
+  expect live == saved
+}
+
 pub type Guarded { fader: Int, meter: Int = 0 }
 pub Guarded is Recallable
 
