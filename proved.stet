@@ -36,9 +36,8 @@ pub fn the_rest_is_left_alone(edit live: Strip, stored: StoredStrip, scope: Scop
   claim scope.covers("groups") or live.groups == old live.groups
   claim scope.covers("fader") or identical(live.fader, old live.fader)
   claim every band in 0..4 {
-    if path.item("eq.bands", band) returns at and path.member(at, "gain", 0) returns gain {
-      scope.covers(gain) or live.eq.bands[band].gain == (old live).eq.bands[band].gain
-    }
+    scope.covers(path.item_of("eq.bands", band) + ".gain")
+      or live.eq.bands[band].gain == (old live).eq.bands[band].gain
   }
 
   _ = scenes.recall(edit live, stored, scope) catch _ { return }

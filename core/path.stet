@@ -2,19 +2,29 @@
 // strip's own path is empty. A name is an identifier or a position, so it never has a dot.
 
 pub fn child(parent: Str, name: Str) -> Text {
+  claim result == child_of(parent, name)
+
   if parent.is_empty() { name } else { "{parent}.{name}" }
 }
 
-pub fn item(parent: Str, index: Int) -> Text { child(parent, "{index}") }
+pub fn item(parent: Str, index: Int) -> Text {
+  claim result == item_of(parent, index)
+
+  child(parent, "{index}")
+}
 
 // The path of a record's field, or of a tuple's, which has only its position.
 pub fn member(parent: Str, name: Str, index: Int) -> Text {
+  claim result == member_of(parent, name, index)
+
   if name.is_empty() { item(parent, index) } else { child(parent, name) }
 }
 
 // The path of one of the values that a variant's case holds, as in "insert.delay.time". The case's
 // name is in it so that one case's settings are never taken for another's.
 pub fn held(variant: Str, case_name: Str, case_size: Int, name: Str, index: Int) -> Text {
+  claim result == held_of(variant, case_name, case_size, name, index)
+
   at = child(variant, case_name)
   if case_size == 1 and name.is_empty() { at } else { member(at, name, index) }
 }
@@ -35,6 +45,25 @@ pub fn parents(path: Str) -> List<Text> {
   }
 
   found
+}
+
+// The same paths for claims, whose strings have no size limit.
+pub spec fn child_of(parent: Str, name: Str) -> Str {
+  if parent == "" { name } else { parent + "." + name }
+}
+
+pub spec fn item_of(parent: Str, index: Int) -> Str { child_of(parent, "{index}") }
+
+pub spec fn member_of(parent: Str, name: Str, index: Int) -> Str {
+  child_of(parent, if name == "" { "{index}" } else { name })
+}
+
+pub spec fn held_of(variant: Str, case_name: Str, case_size: Int, name: Str, index: Int) -> Str {
+  if case_size == 1 and name == "" {
+    child_of(variant, case_name)
+  } else {
+    member_of(child_of(variant, case_name), name, index)
+  }
 }
 
 // Whatever covers a field covers the fields below it.

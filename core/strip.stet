@@ -29,8 +29,13 @@ pub trait Recallable: Owned + Copy reads, builds {
   // every `where` is tested before anything changes.
   recalled(live: Self?, at: Str, changes: Values) -> Self fails Refusal
     claim if succeeds { result.is_recall_of(live, at, changes) }
-    claim every wanted: Self {
-      if wanted.is_recall_of(live, at, changes) { succeeds and identical(result, wanted) }
+    claim if fails {
+      every wanted: Self { not wanted.is_recall_of(live, at, changes) }
+    }
+    claim if succeeds {
+      every wanted: Self {
+        if wanted.is_recall_of(live, at, changes) { identical(result, wanted) }
+      }
     }
 
   else "A strip can hold numbers, Bools, Text, Durations, records, arrays, Lists and variants."
@@ -123,22 +128,15 @@ every record of Recallable is Recallable {
   }
 
   spec fn is_recall_of(self, live: Self?, at: Str, changes: Values) -> Bool {
-    is_new = live is none and value.has_any_within(changes, at)
+    is_new = live is none and value.mentions(changes, at)
+    var holds = true
     for part<F> in Self {
-      before: F? = if live is some(all) {
-        all[part]
-      } else if is_new {
-        part.default()
-      } else {
-        none
-      }
-
-      if not self[part].is_recall_of(before, path.member(at, part.name, part.index), changes) {
-        return false
-      }
+      before: F? = if is_new { part.default() } else { live.map(all => all[part]) }
+      holds = holds
+        and self[part].is_recall_of(before, path.member_of(at, part.name, part.index), changes)
     }
 
-    true
+    holds
   }
 
   fn recalled(live: Self?, at: Str, changes: Values) -> Self fails Refusal {
@@ -148,7 +146,7 @@ every record of Recallable is Recallable {
     // effect, the settings that it lacks start at their defaults.
     is_new = live is none and value.has_any_within(changes, at)
 
-    Self {
+    built = Self {
       for part<F> => F.recalled(
         if is_new { part.default() } else { live.map(all => all[part]) },
         path.member(at, part.name, part.index),
@@ -162,6 +160,15 @@ every record of Recallable is Recallable {
 
       fail refused.with_range_from(Self.fields(at))
     }
+
+    // Taking the fields one at a time keeps the proof short for a record that has many.
+    prove every wanted: Self {
+      if wanted.is_recall_of(live, at, changes) { identical(built, wanted) }
+    } by {
+      for part in Self { prove identical(built[part], wanted[part]) }
+    }
+
+    built
   }
 }
 
@@ -178,7 +185,7 @@ Array<T: Recallable, n> is Recallable {
       invariant every later: Values {
         if includes(later, values) {
           includes(later, before) and every done in 0..index {
-            every live: T? { self[done].is_recall_of(live, path.item(at, done), later) }
+            every live: T? { self[done].is_recall_of(live, path.item_of(at, done), later) }
           }
         }
       }
@@ -191,7 +198,7 @@ Array<T: Recallable, n> is Recallable {
     every index in 0..n {
       self[index].is_recall_of(
         if live is some(all) { all[index] } else { none },
-        path.item(at, index),
+        path.item_of(at, index),
         changes,
       )
     }
@@ -200,6 +207,21 @@ Array<T: Recallable, n> is Recallable {
   fn recalled(live: Self?, at: Str, changes: Values) -> Self fails Refusal {
     var items = List<T>()
     for index in 0..n {
+      invariant items.size == index
+      invariant every done, item in items {
+        item.is_recall_of(
+          if live is some(all) { all[done] } else { none },
+          path.item_of(at, done),
+          changes,
+        )
+      }
+
+      invariant every wanted: Self {
+        if wanted.is_recall_of(live, at, changes) {
+          every done, item in items { identical(item, wanted[done]) }
+        }
+      }
+
       items.push(T.recalled(live.map(all => all[index]), path.item(at, index), changes))
     }
 
@@ -234,7 +256,7 @@ every variant of Recallable is Recallable {
 
         for part<F> in case {
           before: F? = if live is some(case(others)) { others[part] } else { none }
-          below = path.held(at, case.name, case.size, part.name, part.index)
+          below = path.held_of(at, case.name, case.size, part.name, part.index)
           if not held[part].is_recall_of(before, below, changes) { return false }
         }
 
@@ -273,7 +295,7 @@ List<T: Recallable> is Recallable {
       invariant every later: Values {
         if includes(later, values) {
           includes(later, before) and every done in 0..index {
-            every live: T? { self[done].is_recall_of(live, path.item(at, done), later) }
+            every live: T? { self[done].is_recall_of(live, path.item_of(at, done), later) }
           }
         }
       }
@@ -287,7 +309,7 @@ List<T: Recallable> is Recallable {
     stored is :count(size) and size == @size and every index in 0..@size {
       self[index].is_recall_of(
         if live is some(all) { all.get(index) } else { none },
-        path.item(at, index),
+        path.item_of(at, index),
         changes,
       )
     }

@@ -50,6 +50,12 @@ pub fn add(edit values: Values, at: Str, take value: Value) {
   values[at] = value
 }
 
+pub spec fn mentions(values: Values, parent: Str) -> Bool {
+  any at, _ in values { at == parent or at.starts_with(parent + ".") }
+}
+
 pub fn has_any_within(values: Values, parent: Str) -> Bool {
+  claim result == mentions(values, parent)
+
   values.any((at, _) => path.is_within(at, parent))
 }
