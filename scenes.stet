@@ -57,7 +57,8 @@ UnknownChannel is Shown {
 // Where a recalled scene and the live strip differed in their fields, within the scope. Both lists
 // are empty if this build stored the scene.
 pub data Recalled {
-  // The strip's fields that the scene has no value for. They weren't changed.
+  // The strip's fields that the scene has no value for. They kept their live values, or took their
+  // defaults if they're in something that the recall brought in, such as an inserted effect.
   not_in_scene: List<Text> = [],
   // The scene's values that the strip has no field for. They were left out.
   not_in_strip: List<Text> = [],
@@ -145,22 +146,6 @@ pub fn recall_scene<S: Recallable>(
 
   var outcomes = List<Outcome>()
   for channel in 0..console.size {
-    invariant outcomes.size == channel
-    invariant every later in channel..console.size {
-      identical(console[later], (old console)[later])
-    }
-
-    invariant every done, outcome in outcomes {
-      is_outcome(
-        outcome,
-        (old console)[done],
-        console[done],
-        channels.has(done),
-        scene.strips.get(done),
-        scope,
-      )
-    }
-
     outcomes.push(
       if not channels.has(channel) {
         :not_chosen

@@ -161,7 +161,7 @@ every record of Recallable is Recallable {
       fail refused.with_range_from(Self.fields(at))
     }
 
-    // Taking the fields one at a time keeps the proof short for a record that has many.
+    // Our own proofs pass without this step, but an importer's need it for a record of 20 fields.
     prove every wanted: Self {
       if wanted.is_recall_of(live, at, changes) { identical(built, wanted) }
     } by {
