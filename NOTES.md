@@ -12,3 +12,14 @@
 4. Each path names exactly one field, and a parent's path covers every field below it and no other.
 5. Recalling with the full scope gives me back exactly the strip that I stored.
 6. A scene from an older build never disturbs a setting that it doesn't hold.
+
+## Other rules
+- A stored value whose path this build doesn't have is left out, and doesn't refuse the recall. So a renamed field counts as one that was removed and one that's new.
+- A stored value of another kind refuses the recall, even a whole number for a float, since its unit may have changed too. A field may change between sizes of integer, sizes of float or numbers of decimal places, and then takes any stored value that it can hold exactly.
+- A variant's case is stored by its name, and one that this build lacks refuses the recall.
+- What a variant or a List holds is stored, and named in refusals, below the field's path, as in `insert.delay.time`, `gate.some.hold` or `groups.0`. A scope can't name those paths.
+- If a recall brings in a record that the live strip doesn't have, such as an inserted effect, a setting that the scene lacks takes its declared default. It's refused if there's no default, or if the scene has nothing at all of that record.
+- Rules about several fields are tested on the strip as the recall would leave it, so a narrow scope can be refused where a wider one isn't.
+- If several values are bad, the refusal names just one.
+- The empty path names nothing, and a scope with no paths recalls nothing.
+- Choosing a channel that the console lacks fails the whole call before anything changes. A chosen channel that the scene lacks is left alone. Choosing one twice is the same as once.

@@ -1,2 +1,62 @@
 # scenes
-Scoped scene recall for a mixing console's channel strips, whatever record type they have.
+Scoped scene recall for a mixing console, in Stet. Give it your channel strip's record type, and it derives a path and a range for each field. A recall copies only the fields in scope. A stored value that's out of range refuses that strip's recall, and is never clamped.
+
+Add it to your project with `stet add PATH/TO/THIS/FOLDER desk/scenes`.
+
+```stet
+import desk/scenes { Scope }
+
+type Gain = Int where -15 <= it <= 15
+data Band { gain: Gain = 0 }
+data Equaliser { bands: [Band; 3] = [Band {}; 3] }
+data Strip { preamp: u8 = 20, eq: Equaliser = Equaliser {}, fader: F64 = 0.0 }
+
+fn main() {
+  // preamp eq.bands.0.gain eq.bands.1.gain eq.bands.2.gain fader
+  Console.print(scenes.paths<Strip>().join(" "))
+
+  var stored = scenes.store(Strip { preamp: 50, fader: -6.0 })
+  var live = Strip {}
+  scope = Scope<Strip>.of(["eq", "fader"])
+  _ = scenes.recall(edit live, stored, scope)
+  Console.print("{live.preamp} {live.fader}")  // 20 -6
+
+  stored.values["eq.bands.2.gain"] = :whole(18)  // An older build might have allowed this.
+  _ = scenes.recall(edit live, stored, scope) catch refusal {
+    Console.print("{refusal}")  // eq.bands.2.gain: 18 is outside its range, -15 to 15
+  }
+}
+```
+
+demo/main.stet recalls several channels from a show file that an older build saved.
+
+| Call | What it does |
+|-|-|
+| `paths<S>()`, `parent_paths<S>()` | List the fields' paths, and the paths above them, such as `eq.bands`. |
+| `fields<S>()` | Gives each field's path, kind and range. |
+| `Scope<S>.of(paths)`, `Scope<S>.full()` | Make a scope. `of` fails with `UnknownPath` if a path names nothing. |
+| `store(strip)`, `store_scene(console)` | Return a `StoredStrip` or a `Scene`. Save either with `json` or `bytes`, and any build can recall it. |
+| `recall(edit live, stored, scope)` | Recalls one strip, or fails with a `Refusal`, which has a path, a reason and a range. It returns the paths in scope that only the scene has, or only the strip. |
+| `recall_scene(edit console, scene, channels, scope)` | Recalls the chosen channels, counted from 0, and returns an `Outcome` for every channel. |
+
+## What a strip can hold
+- Integers, floats, Decimals, Durations, Bools and Text, and refined or distinct types over them.
+- Records, tuples and arrays, to any depth. Each of their fields has its own path.
+- Variants, optionals and Lists. Each is one field, which is in scope or out of it as a whole.
+
+A range is a `where` on the field's type, or on its record, as in `where gain <= 60, 1 <= ratio <= 20`. Give each field its own condition, with commas between them. Any other rule is enforced too, such as `low < high`, but its refusal quotes the rule, and names the record or field that has it.
+
+The module that calls the package has to be able to name all of the strip's types, so make them `pub` if they're in another. A record with private fields opts in with `pub Strip is scenes.Recallable { may read, build }`. It can't `skip` a field, so leave meters and the like out of the scope instead.
+
+## What's proved
+The proofs are for the strip in proved.stet, which has every shape of field, and for the demo's. They cover any live strip, stored strip and scope, for calls that return.
+- A field that's out of scope, or that the scene has no value for, stays exactly as it was. So does a variant, an optional or a List, with all that it holds.
+- A recalled field has exactly the stored value, so one that's out of range is refused. A refused recall changes nothing.
+- A recall is refused only if no valid strip has the values that it asks for.
+- Storing a strip and recalling it with the full scope gives back that strip.
+- A scope covers the paths that it was given and the paths below them, and no others.
+- In a scene, each chosen channel is recalled or refused by itself, and the others don't change.
+
+If a claim of your own relies on these, or a record in your strip has one, they're proved again for your strip's type. That has worked for records of 33 fields, but not of 44, so group a wider one into sections.
+
+That no two fields share a path is checked on every store and recall. These are only tested: the lists of paths and ranges, what a refusal or a recall's result says, the refusal of unknown paths, and saving as JSON or bytes.
