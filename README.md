@@ -41,7 +41,7 @@ demo/main.stet recalls several channels from a show file that an older build sav
 
 ## What a strip can hold
 - Integers, floats, Decimals, Durations, Bools and Text, and refined or distinct types over them.
-- Records, tuples and arrays, to any depth. Each of their fields has its own path.
+- Records, tuples and arrays, to any depth. Each of their fields has its own path. An array needs at least one item.
 - Variants, optionals and Lists. Each is one field, which is in scope or out of it as a whole.
 
 A range is a `where` on the field's type, or on its record, as in `where gain <= 60, 1 <= ratio <= 20`. Give each field its own condition, with commas between them. Any other rule is enforced too, such as `low < high`, but its refusal quotes the rule, and names the record or field that has it.

@@ -24,7 +24,6 @@ pub data Strip {
   eq: Equaliser,
   gate: Gate?,
   pan: (i8, i8),
-  sends: [Level; 0],
   groups: List<u8>,
   fader: Level,
 }

@@ -1,5 +1,4 @@
 // Goes through a strip's type by its parts. Each shape of type has a block here.
-import arrays
 import type_parts { Array, Refused, Unmet }
 import ./field { Field }
 import ./path
@@ -205,11 +204,13 @@ Array<T: Recallable, n> is Recallable {
   }
 
   fn recalled(live: Self?, at: Str, changes: Values) -> Self fails Refusal {
-    var items = List<T>()
-    for index in 0..n {
-      invariant items.size == index
-      invariant every done, item in items {
-        item.is_recall_of(
+    _ = has_items<n>  // Naming it has it checked, when the program is built.
+    if n == 0 { panic("an empty array is refused when the program is built") }
+
+    var items = [T.recalled(live.map(all => all[0]), path.item(at, 0), changes); n]
+    for index in 1..n {
+      invariant every done in 0..index {
+        items[done].is_recall_of(
           if live is some(all) { all[done] } else { none },
           path.item_of(at, done),
           changes,
@@ -218,14 +219,14 @@ Array<T: Recallable, n> is Recallable {
 
       invariant every wanted: Self {
         if wanted.is_recall_of(live, at, changes) {
-          every done, item in items { identical(item, wanted[done]) }
+          every done in 0..index { identical(items[done], wanted[done]) }
         }
       }
 
-      items.push(T.recalled(live.map(all => all[index]), path.item(at, index), changes))
+      items[index] = T.recalled(live.map(all => all[index]), path.item(at, index), changes)
     }
 
-    arrays.from_list<n, T>(items) else panic("there's an item for each index")
+    items
   }
 }
 
@@ -343,6 +344,17 @@ fn kept<T: Copy>(live: T?, at: Str) -> T fails Refusal {
 fn require_no_skips(record: Str, skipped: [Str]) -> Bool fails Refused {
   if skipped.first() is some(name) {
     fail Refused { message: "{record} can't skip {name}, since each recall would reset it." }
+  }
+
+  true
+}
+
+const has_items<n>: Bool = require_items(n)
+
+// An array is built from its first item, so an empty one couldn't be recalled.
+fn require_items(size: Int) -> Bool fails Refused {
+  if size == 0 {
+    fail Refused { message: "A strip can't hold an empty array. Leave that field out." }
   }
 
   true

@@ -32,23 +32,6 @@ test "an empty scope changes nothing" (before: Strip, saved: Strip) {
   expect live == before
 }
 
-data Bare { spare: [Bool; 0], level: Int }
-
-test "an array may be empty" {
-  var live = Bare { spare: [], level: 1 }
-  _ = scenes.recall(edit live, scenes.store(Bare { spare: [], level: 2 }), Scope.full())
-  expect live.level == 2
-}
-
-data Option { bare: Bare? }
-
-test "an empty array may be inside something that the live strip lacks" {
-  var live = Option { bare: none }
-  saved = Option { bare: Bare { spare: [], level: 2 } }
-  _ = scenes.recall(edit live, scenes.store(saved), Scope.full())
-  expect live == saved
-}
-
 pub type Guarded { fader: Int, meter: Int = 0 }
 pub Guarded is Recallable
 
