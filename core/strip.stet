@@ -208,6 +208,8 @@ Array<T: Recallable, n> is Recallable {
     if n == 0 { panic("an empty array is refused when the program is built") }
 
     var items = [T.recalled(live.map(all => all[0]), path.item(at, 0), changes); n]
+
+    // Our own proofs pass without these invariants, but an importer's need them for a long array.
     for index in 1..n {
       invariant every done in 0..index {
         items[done].is_recall_of(
