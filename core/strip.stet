@@ -2,6 +2,7 @@
 import type_parts { Array, Refused, Unmet }
 import ./field { Field }
 import ./path
+import ./range { Range }
 import ./refusal { Refusal }
 import ./setting { Setting }
 import ./value { Values, includes }
@@ -51,7 +52,7 @@ every Setting is Recallable {
   }
 
   fn recalled(live: Self?, at: Str, changes: Values) -> Self fails Refusal {
-    stored = changes.get(at) else return kept(live, at)
+    stored = changes.get(at) else return kept(live, at, Self.range())
     Self.from_value(stored) catch reason { fail Refusal { path: at, reason, range: Self.range() } }
   }
 }
@@ -338,8 +339,8 @@ List<T: Recallable> is Recallable {
   }
 }
 
-fn kept<T: Copy>(live: T?, at: Str) -> T fails Refusal {
-  live else fail Refusal { path: at, reason: :missing }
+fn kept<T: Copy>(live: T?, at: Str, range: Range = Range {}) -> T fails Refusal {
+  live else fail Refusal { path: at, reason: :missing, range }
 }
 
 // A skipped field would be rebuilt from its default, and so reset by every recall.

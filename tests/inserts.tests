@@ -61,6 +61,14 @@ test "with no live value and no default, the recall is refused" {
   }
 }
 
+test "the refusal of a missing value gives its range" {
+  (lost, expected) = each(("insert.delay.time", "0 to 65535"), ("trim.some", "-15 to 15"))
+  var live = Rack {}, stored = scenes.store(Rack { insert: :delay(time: 9, mix: 1), trim: 3 })
+  _ = stored.values.swap_remove(lost)
+  expect scenes.recall(edit live, stored, Scope.full()) fails refusal
+    and "{refusal}" == "{lost}: the scene has no value for it (its range is {expected})"
+}
+
 test "a damaged count doesn't fill a list with defaults" {
   var live = Rack {}, stored = scenes.store(Rack { gates: [Gate {}] })
   stored.values["gates"] = :count(1 << 50)
