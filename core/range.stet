@@ -61,7 +61,7 @@ fn Bound.is_tighter_high(self, other: Bound) -> Bool {
 fn bound_at(end: End) -> Bound {
   amount = end.words.to_float()
     else end.words.to_inf_or_nan()
-    else time.parse_duration(end.words)?.float_seconds()
+    else time.parse_duration(end.words.replace("_", ""))?.float_seconds()
     else panic("a range ends at a number or a duration")
 
   Bound { text: end.words, amount, is_open: end.is_open }

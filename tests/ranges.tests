@@ -56,3 +56,12 @@ test "a duration's bound may be negative, or a constant" {
   expect range_of<Timed>("early").high?.amount == 3600.0
   expect range_of<Timed>("held").high?.amount == 2.5
 }
+
+type Release = Duration where 1.5ms <= it <= 4_000ms
+
+data Slow { release: Release }
+
+test "a duration's bound may have underscores" {
+  expect ranges<Slow>() == ["1.5ms to 4_000ms"]
+  expect range_of<Slow>("release").high?.amount == 4.0
+}
