@@ -60,7 +60,8 @@ pub data Recalled {
   // The strip's fields that the scene has no value for. They kept their live values, or took their
   // defaults if they're in something that the recall brought in, such as an inserted effect.
   not_in_scene: List<Text> = [],
-  // The scene's values that the strip has no field for. They were left out.
+  // The scene's values that the strip has no field for. They were left out. If an array has become
+  // a List, its items count as other fields, so a path such as "sends.0" can be in both lists.
   not_in_strip: List<Text> = [],
 }
 
@@ -105,11 +106,25 @@ pub fn recall<S: Recallable>(edit live: S, stored: StoredStrip, scope: Scope<S>)
 
   changes = stored.in_scope(scope)
   live = S.recalled(copy live, "", changes)
+  mismatches(changes, store(live).in_scope(scope))
+}
 
-  present = store(live).in_scope(scope)
+// Compares the values that a recall was given with those that the strip has after it.
+fn mismatches(changes: Map<Text, Value>, present: Map<Text, Value>) -> Recalled {
+  var kept = Set<Text>()
+  for at, _ in present {
+    // A variant or a List that the scene lacks is kept whole, whatever is stored below its path.
+    // It's stored before its contents, so it's already in the set.
+    if not changes.has(at) or path.is_below_any(at, kept) { kept.add(at) }
+  }
+
   Recalled {
-    not_in_scene: present.keys().filter(at => not changes.has(at)),
-    not_in_strip: changes.keys().filter(at => not present.has(at)),
+    not_in_scene: kept.keys(),
+    not_in_strip: changes.filter_map((at, _) => if kept.has(at) or not present.has(at) {
+      at
+    } else {
+      none
+    }),
   }
 }
 

@@ -37,6 +37,16 @@ pub fn is_within(path: Str, parent: Str) -> Bool {
   path.starts_with(parent) and (path.size == parent.size or path[parent.size] == '.')
 }
 
+pub fn is_below_any(path: Str, others: Set<Text>) -> Bool {
+  if others.is_empty() { return false }
+
+  for at, byte in path.bytes {
+    if byte == '.' and others.has(path[..at]) { return true }
+  }
+
+  false
+}
+
 // The paths above one, from the top down, leaving out the strip's own.
 pub fn parents(path: Str) -> List<Text> {
   var found = List<Text>()

@@ -58,6 +58,31 @@ test "a setting that has since become a group isn't guessed at" (before: Strip) 
   expect live == before
 }
 
+data FixedSends { sends: [u8; 2] }
+data AnySends { sends: List<u8> }
+
+test "the items of an array that has become a List are reported as left out" {
+  (sends, unset) = each(
+    (List<u8>(), "sends"),
+    ([7], "sends sends.0"),
+    ([7, 8, 9], "sends sends.0 sends.1 sends.2"),
+  )
+
+  var live = AnySends { sends }
+  report = scenes.recall(edit live, scenes.store(FixedSends { sends: [1, 2] }), Scope.full())
+  expect live.sends == sends
+  expect report.not_in_strip == ["sends.0", "sends.1"]
+  expect report.not_in_scene.join(" ") == unset
+}
+
+test "a List that has become an array gives it the items that they share" {
+  var live = FixedSends { sends: [7, 8] }
+  expect scenes.recall(edit live, scenes.store(AnySends { sends: [1] }), Scope.full())
+    == Recalled { not_in_scene: ["sends.1"], not_in_strip: ["sends"] }
+
+  expect live.sends == [1, 8]
+}
+
 type Width = F32 where 0.5 <= it <= 2.0
 data Limited { width: Width = 1.0 }
 data Narrow { width: F32 }
