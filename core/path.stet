@@ -29,6 +29,22 @@ pub fn held(variant: Str, case_name: Str, case_size: Int, name: Str, index: Int)
   if case_size == 1 and name.is_empty() { at } else { member(at, name, index) }
 }
 
+// Follows one path by another, which may be empty.
+pub fn join(parent: Str, rest: Str) -> Text {
+  if rest.is_empty() { parent } else { child(parent, rest) }
+}
+
+// Whether a path is the same as a pattern, in which `*` stands for any position.
+pub fn matches(path: Str, pattern: Str) -> Bool {
+  if not pattern.has('*') { return path == pattern }
+
+  names = path.split('.').list()
+  wanted = pattern.split('.').list()
+  names.size == wanted.size and every at, name in names {
+    name == wanted[at] or wanted[at] == "*" and name.to_int() is not none
+  }
+}
+
 // Whether a path is the same as another, or below it. So "eq.on" is within "eq", but "eq_linked"
 // isn't, and nor is "sends.10" within "sends.1".
 pub fn is_within(path: Str, parent: Str) -> Bool {

@@ -1,7 +1,7 @@
 // The range that a type declares for a number. It's for showing to people: what decides whether a
 // value fits is the type's own `where`.
 import time
-import type_parts { End }
+import type_parts
 
 // One end of a range. `text` is exact, and `amount` is the nearest float, in seconds for a
 // Duration. If the end is open, its own value is outside the range.
@@ -37,16 +37,21 @@ pub fn between<N: Number>(low: N, high: N) -> Range {
   }
 }
 
+pub fn of(declared: type_parts.Range) -> Range {
+  Range {
+    low: declared.low.map(end => bound(end.words, end.is_open)),
+    high: declared.high.map(end => bound(end.words, end.is_open)),
+  }
+}
+
 // Keeps the tighter of the two bounds on each side.
-pub fn Range.narrow(edit self, declared: type_parts.Range) {
-  if declared.low is some(end) {
-    low = bound_at(end)
-    if not (@low is some(known) and known.is_tighter_low(low)) { @low = low }
+pub fn Range.narrow(edit self, other: Range) {
+  if other.low is some(low) and not (@low is some(known) and known.is_tighter_low(low)) {
+    @low = low
   }
 
-  if declared.high is some(end) {
-    high = bound_at(end)
-    if not (@high is some(known) and known.is_tighter_high(high)) { @high = high }
+  if other.high is some(high) and not (@high is some(known) and known.is_tighter_high(high)) {
+    @high = high
   }
 }
 
@@ -58,11 +63,11 @@ fn Bound.is_tighter_high(self, other: Bound) -> Bool {
   @amount < other.amount or @amount == other.amount and @is_open
 }
 
-fn bound_at(end: End) -> Bound {
-  amount = end.words.to_float()
-    else end.words.to_inf_or_nan()
-    else time.parse_duration(end.words.replace("_", ""))?.float_seconds()
+pub fn bound(words: Str, is_open: Bool) -> Bound {
+  amount = words.to_float()
+    else words.to_inf_or_nan()
+    else time.parse_duration(words.replace("_", ""))?.float_seconds()
     else panic("a range ends at a number or a duration")
 
-  Bound { text: end.words, amount, is_open: end.is_open }
+  Bound { text: words, amount, is_open }
 }

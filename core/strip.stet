@@ -4,6 +4,7 @@ import ./field { Field }
 import ./path
 import ./range { Range }
 import ./refusal { Refusal }
+import ./rule { Rule }
 import ./setting { Setting }
 import ./value { Values, includes }
 
@@ -76,10 +77,12 @@ every Decimal is Recallable {
 
 // A refined or distinct type has the same path as the type beneath it.
 every wrapper of Recallable is Recallable {
+  const rules: List<Rule> = Self.facts.rules.map(rule.read)
+
   fn fields(at: Str) -> List<Field> {
     var found = List<Field>()
     for _part<F> in Self { found.append(F.fields(at)) }
-    field.narrow(edit found, at, Self.facts.rules)
+    field.narrow(edit found, at, rules)
     found
   }
 
@@ -110,6 +113,7 @@ every wrapper of Recallable is Recallable {
 
 every record of Recallable is Recallable {
   const has_every_field: Bool = require_no_skips(Self.facts.name, Self.facts.skipped)
+  const rules: List<Rule> = Self.facts.rules.map(rule.read)
 
   fn fields(at: Str) -> List<Field> {
     var found = List<Field>()
@@ -117,7 +121,7 @@ every record of Recallable is Recallable {
       found.append(F.fields(path.member(at, part.name, part.index)))
     }
 
-    field.narrow(edit found, at, Self.facts.rules)
+    field.narrow(edit found, at, rules)
     found
   }
 

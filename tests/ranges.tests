@@ -65,3 +65,22 @@ test "a duration's bound may have underscores" {
   expect ranges<Slow>() == ["1.5ms to 4_000ms"]
   expect range_of<Slow>("release").high?.amount == 4.0
 }
+
+data Pair { gain: Int, ratio: u8 }
+data Joined { gain: Int, ratio: Int } where -15 <= gain <= 15 and 1 <= ratio <= 20
+data Nested { inner: Pair } where -15 <= inner.gain <= 15
+data Repeated { gains: [Int; 2] } where every g in gains { -15 <= g <= 15 }
+type Gentle = Pair where it.gain is -3..=3 and 10 > it.ratio
+
+test "a rule may give the ranges of several fields, or of those further down" {
+  expect ranges<Joined>() == ["-15 to 15", "1 to 20"]
+  expect ranges<Nested>() == ["-15 to 15", "0 to 255"]
+  expect ranges<Repeated>() == ["-15 to 15", "-15 to 15"]
+  expect ranges<Gentle>() == ["-3 to 3", "at least 0 and below 10"]
+}
+
+data Either { low: u8, high: u8 } where low <= 5 and high <= 9 or low == high
+
+test "a comparison that doesn't have to hold isn't a range" {
+  expect ranges<Either>() == ["0 to 255", "0 to 255"]
+}
