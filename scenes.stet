@@ -66,7 +66,7 @@ pub data Recalled {
 }
 
 // Describes every field of a strip type, in the order that they're declared.
-pub fn fields<S: Recallable>() -> List<Field> { S.fields("") }
+pub fn fields<S: Recallable>() -> List<Field> { S.fields("", Map()) }
 
 // The path of every field of a strip type, such as "eq.bands.2.gain".
 pub fn paths<S: Recallable>() -> List<Text> { fields<S>().map(each => each.path) }

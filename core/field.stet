@@ -1,5 +1,4 @@
 // What a strip's type says about each of its fields.
-import type_parts
 import ./path
 import ./range { Range }
 import ./rule { Rule }
@@ -18,14 +17,5 @@ pub fn narrow(edit fields: List<Field>, at: Str, rules: [Rule]) {
         if path.matches(field.path, pattern) { field.range.narrow(limit.range) }
       }
     }
-  }
-}
-
-// The path of what a rule limits, given the path of the type that has the rule.
-pub fn subject(rule: type_parts.Rule, at: Str) -> Text {
-  if rule.range is some(declared) and not declared.part.is_empty() {
-    path.child(at, declared.part)
-  } else {
-    at
   }
 }

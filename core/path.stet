@@ -73,6 +73,12 @@ pub fn parents(path: Str) -> List<Text> {
   found
 }
 
+// The longest path that both of these are within.
+pub fn common(one: Str, other: Str) -> Text {
+  if is_within(other, one) { return one }
+  parents(one).last_where(parent => is_within(other, parent)) else ""
+}
+
 // The same paths for claims, whose strings have no size limit.
 pub spec fn child_of(parent: Str, name: Str) -> Str {
   if parent == "" { name } else { parent + "." + name }

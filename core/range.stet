@@ -2,6 +2,7 @@
 // value fits is the type's own `where`.
 import time
 import type_parts
+import ./value { Value }
 
 // One end of a range. `text` is exact, and `amount` is the nearest float, in seconds for a
 // Duration. If the end is open, its own value is outside the range.
@@ -45,7 +46,7 @@ pub fn of(declared: type_parts.Range) -> Range {
 }
 
 // Keeps the tighter of the two bounds on each side.
-pub fn Range.narrow(edit self, other: Range) {
+internal fn Range.narrow(edit self, other: Range) {
   if other.low is some(low) and not (@low is some(known) and known.is_tighter_low(low)) {
     @low = low
   }
@@ -53,6 +54,32 @@ pub fn Range.narrow(edit self, other: Range) {
   if other.high is some(high) and not (@high is some(known) and known.is_tighter_high(high)) {
     @high = high
   }
+}
+
+// Whether a stored number is outside the range.
+internal fn Range.excludes(self, stored: Value) -> Bool {
+  @low is some(low) and not low.admits(stored, :low)
+    or @high is some(high) and not high.admits(stored, :high)
+}
+
+type Side = low | high
+
+// Each kind is compared as its field would compare it. As an F64, the F32 0.1 is more than 0.1.
+fn Bound.admits(self, stored: Value, side: Side) -> Bool {
+  match stored {
+    :whole(number) if @text.to_int() is some(end) => @is_inside(number, i128(end), side)
+    :whole(number) => @is_inside(F64(number), @amount, side)
+    :real(number) => @is_inside(number, @amount, side)
+    :real32(number) => @is_inside(number, F32(@amount), side)
+    :decimal(digits) if digits.to_float() is some(number) => @is_inside(number, @amount, side)
+    :microseconds(count) => @is_inside(F64(count), (@amount * 1e6).round(), side)
+    else => true
+  }
+}
+
+fn Bound.is_inside<N: Number>(self, number: N, end: N, side: Side) -> Bool {
+  if number == end { return not @is_open }
+  if side is :low { number > end } else { number < end }
 }
 
 fn Bound.is_tighter_low(self, other: Bound) -> Bool {

@@ -1,7 +1,8 @@
 // Why a stored strip can't be recalled.
-import type_parts { Rule }
 import ./field { Field }
+import ./path
 import ./range { Range }
+import ./rule { Rule }
 import ./value { Value, Values }
 
 pub type Reason =
@@ -32,20 +33,51 @@ Refusal is Shown {
   }
 }
 
-// The refusal for a rule that the type at a path would no longer meet.
-pub fn for_rule(rule: Rule, at: Str, changes: Values) -> Refusal {
-  path = field.subject(rule, at)
-  reason: Reason = if rule.range?.unit == :number and changes.get(path) is some(stored) {
-    :out_of_range(stored)
-  } else {
-    :broken_rule(rule.message else rule.source)
+// The refusal for a rule that the type at a path would no longer meet, given that type's fields.
+pub fn for_rule(broken: Rule, at: Str, fields: [Field], changes: Values) -> Refusal {
+  for field in fields {
+    stored = changes.get(field.path) else continue
+    is_outside = broken.limits.any(
+      limit => limit.applies_to(field.path, at)
+        and (broken.is_one_range or limit.range.excludes(stored))
+    )
+
+    if is_outside {
+      return Refusal { path: field.path, reason: :out_of_range(stored), range: field.range }
+    }
   }
 
-  Refusal { path, reason }
+  blamed = subject(broken, at, fields)
+  range = fields.first_where(field => field.path == blamed)?.range else Range {}
+  Refusal { path: blamed, reason: :broken_rule(broken.text), range }
 }
 
-// Each type on the way out from a field may narrow its range, so each calls this with its fields.
-pub fn Refusal.with_range_from(self, fields: [Field]) -> Refusal {
-  refused = fields.first_where(each => each.path == @path) else return self
-  Refusal { ..self, range: refused.range }
+// The smallest part of the strip that holds every field that a rule is about, leaving out those
+// that it only gives a range.
+fn subject(broken: Rule, at: Str, fields: [Field]) -> Text {
+  // A limit that fits no field is on something else, such as a List's size.
+  others = broken.limits.filter(limit => not fields.any(field => limit.applies_to(field.path, at)))
+
+  var found: Text? = none
+  for name in broken.mentions + others.map(limit => limit.pattern) {
+    // A name is cut back to the part of it that the strip has, as "label.size" is to "label".
+    wanted = path.join(at, name)
+    known = fields.map(field => path.common(wanted, field.path)).max_by(each => each.size) else at
+    if known == at and not name.is_empty() { continue }
+    found = if found is some(earlier) { path.common(earlier, known) } else { known }
+  }
+
+  found else at
+}
+
+// Each type on the way out from a field may narrow its range, so each calls this with its rules.
+internal fn Refusal.narrowed(take self, at: Str, rules: [Rule]) -> Refusal {
+  var refused = self
+  for each in rules {
+    for limit in each.limits {
+      if limit.applies_to(refused.path, at) { refused.range.narrow(limit.range) }
+    }
+  }
+
+  refused
 }

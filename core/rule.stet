@@ -11,24 +11,42 @@ import ./tokens
 pub data Limit { pattern: Text, range: Range }
 
 // One condition of a `where`, or one claim.
-pub data Rule { limits: List<Limit> = [] }
+pub data Rule {
+  text: Text,  // Its message, or else its source.
+  limits: List<Limit> = [],
+  // Whether the rule says nothing more than its one limit does.
+  is_one_range: Bool = false,
+  // The paths that the rest of it names. Some may not be the type's, such as a constant's name.
+  mentions: List<Text> = [],
+}
 
 pub fn read(declared: type_parts.Rule) -> Rule {
-  known = declared.range else return read_source(declared.source)
-  if known.unit is not :number { return Rule {} }
-  Rule { limits: [Limit { pattern: known.part, range: range.of(known) }] }
+  text = Text(declared.message else declared.source)
+  known = declared.range else return Rule { ..read_source(declared.source), text }
+  if known.unit is not :number { return Rule { text, mentions: [known.part] } }
+  Rule { text, limits: [Limit { pattern: known.part, range: range.of(known) }], is_one_range: true }
+}
+
+// `at` is the path of the type that has the rule.
+pub fn Limit.applies_to(self, field: Str, at: Str) -> Bool {
+  path.matches(field, path.join(at, @pattern))
 }
 
 // The pattern that each name stands for, apart from the names of fields.
 type Names = Map<Text, Text>
 
 fn read_source(source: Str) -> Rule {
-  var rule = Rule {}
+  var rule = Rule { text: source }
+  words = tokens.of(source)
+  names: Names = Map.of_pairs([("it", ""), ("self", "")])
 
   // What's between quotes could be taken for code.
-  if source.bytes.any(byte => byte is '"' | '\'' | '`') { return rule }
+  if source.bytes.any(byte => byte is '"' | '\'' | '`') {
+    rule.mention(words, names)
+  } else {
+    rule.add_all(words, names)
+  }
 
-  rule.add_all(tokens.of(source), Map.of_pairs([("it", ""), ("self", "")]))
   rule
 }
 
@@ -36,8 +54,9 @@ fn read_source(source: Str) -> Rule {
 const loose_words: List<Text> = ["or", "else", "catch", "if", "match", "for", "while", "=", "=>"]
 
 // Adds the conditions that `and` joins.
+// allow(may-not-terminate): It only recurses into brackets, and runs when the program is built.
 fn Rule.add_all(edit self, words: [Text], names: Names) {
-  if tokens.outermost(words).any(at => loose_words.has(words[at])) { return }
+  if tokens.outermost(words).any(at => loose_words.has(words[at])) { return @mention(words, names) }
   for condition in tokens.split(words, word => word == "and") { @add(condition, names) }
 }
 
@@ -53,13 +72,13 @@ fn Rule.add(edit self, words: [Text], names: Names) {
     (["every", _, ",", item, "in", ..], _) => @add_each(item, words[5..opening], inside, names)
     ([call], [item, "=>", ..]) if call.strip_suffix(".all") is some(items) =>
       @add_each(item, [Text(items)], inside[2..], names)
-    else => {}
+    else => @mention(words, names)
   }
 }
 
 // Adds a condition on each item of an array or a List.
 fn Rule.add_each(edit self, item: Str, items: [Text], condition: [Text], names: Names) {
-  pattern = pattern_of(items, names) else return
+  pattern = pattern_of(items, names) else return @mention(items + condition, names)
   var inner = copy names
   inner[item] = path.child(pattern, "*")
   @add_all(condition, inner)
@@ -72,7 +91,7 @@ fn Rule.add_comparisons(edit self, words: [Text], names: Names) {
     each => number_of(each) is not none
       or pattern_of(each[if each.first() == "-" { 1 } else { 0 }..], names) is not none
   )
-  if not is_plain { return }
+  if not is_plain { return @mention(words, names) }
 
   operators = words.filter(is_operator)
   if operators is ["is", ".." | "..="] {
@@ -81,10 +100,14 @@ fn Rule.add_comparisons(edit self, words: [Text], names: Names) {
     return
   }
 
+  if operators.is_empty() { return @mention(words, names) }
   for at, operator in operators {
     (left, right) = (operands[at], operands[at + 1])
-    if operator is "<" | "<=" { @add_comparison(left, right, operator == "<", names) }
-    if operator is ">" | ">=" { @add_comparison(right, left, operator == ">", names) }
+    match operator {
+      "<" | "<=" => @add_comparison(left, right, operator == "<", names)
+      ">" | ">=" => @add_comparison(right, left, operator == ">", names)
+      else => @mention(left + right, names)
+    }
   }
 }
 
@@ -95,6 +118,18 @@ fn Rule.add_comparison(edit self, lesser: [Text], greater: [Text], is_open: Bool
     @limits.push(Limit { pattern, range: Range { low: range.bound(low, is_open) } })
   } else if number_of(greater) is some(high) and pattern_of(lesser, names) is some(pattern) {
     @limits.push(Limit { pattern, range: Range { high: range.bound(high, is_open) } })
+  } else {
+    @mention(lesser, names)
+    @mention(greater, names)
+  }
+}
+
+// Notes what's named by a condition that gives no range.
+fn Rule.mention(edit self, words: [Text], names: Names) {
+  for at, word in words {
+    // A method may read all of what it's called on.
+    named = if words.get(at + 1) == "(" { word.cut_last('.').0 } else { word[..] }
+    if pattern_of([Text(named)], names) is some(pattern) { @mentions.push(pattern) }
   }
 }
 

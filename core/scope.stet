@@ -28,7 +28,7 @@ pub fn Scope.of(paths: [Str]) -> Scope<S> fails UnknownPath {
     }
   }
 
-  fields = S.fields("")
+  fields = S.fields("", Map())
   for chosen in paths {
     if not fields.any(field => path.is_within(field.path, chosen)) {
       fail UnknownPath { path: chosen }

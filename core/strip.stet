@@ -9,8 +9,10 @@ import ./setting { Setting }
 import ./value { Values, includes }
 
 pub trait Recallable: Owned + Copy reads, builds {
-  // The fields at or below a path, in the order that they're declared.
-  fields(at: Str) -> List<Field>
+  // The fields at or below a path, in the order that they're declared. After a variant or a List
+  // that `changes` has a value for come the fields of what it would hold. A stored count may be
+  // damaged, so only pass changes that those have accepted.
+  fields(at: Str, changes: Values) -> List<Field>
 
   // Adds the value of each field at or below a path. Whatever is added later, recalling them gives
   // this value back.
@@ -43,7 +45,9 @@ pub trait Recallable: Owned + Copy reads, builds {
 }
 
 every Setting is Recallable {
-  fn fields(at: Str) -> List<Field> { [Field { path: at, kind: Self.kind(), range: Self.range() }] }
+  fn fields(at: Str, _changes: Values) -> List<Field> {
+    [Field { path: at, kind: Self.kind(), range: Self.range() }]
+  }
 
   fn store(self, at: Str, edit values: Values) { value.add(edit values, at, @value()) }
 
@@ -59,7 +63,7 @@ every Setting is Recallable {
 }
 
 every Decimal is Recallable {
-  fn fields(at: Str) -> List<Field> { [Field { path: at, kind: :decimal }] }
+  fn fields(at: Str, _changes: Values) -> List<Field> { [Field { path: at, kind: :decimal }] }
 
   fn store(self, at: Str, edit values: Values) { value.add(edit values, at, :decimal(@text())) }
 
@@ -79,9 +83,9 @@ every Decimal is Recallable {
 every wrapper of Recallable is Recallable {
   const rules: List<Rule> = Self.facts.rules.map(rule.read)
 
-  fn fields(at: Str) -> List<Field> {
+  fn fields(at: Str, changes: Values) -> List<Field> {
     var found = List<Field>()
-    for _part<F> in Self { found.append(F.fields(at)) }
+    for _part<F> in Self { found.append(F.fields(at, changes)) }
     field.narrow(edit found, at, rules)
     found
   }
@@ -101,12 +105,10 @@ every wrapper of Recallable is Recallable {
 
   fn recalled(live: Self?, at: Str, changes: Values) -> Self fails Refusal {
     Self { for part<F> => F.recalled(live.map(all => all[part]), at, changes) } catch failure {
-      refused = match failure {
-        Refusal(below) => below
-        Unmet(unmet) => refusal.for_rule(Self.facts.rules[unmet.rule], at, changes)
+      fail match failure {
+        Refusal(below) => below.narrowed(at, rules)
+        Unmet(unmet) => refusal.for_rule(rules[unmet.rule], at, Self.fields(at, changes), changes)
       }
-
-      fail refused.with_range_from(Self.fields(at))
     }
   }
 }
@@ -115,10 +117,10 @@ every record of Recallable is Recallable {
   const has_every_field: Bool = require_no_skips(Self.facts.name, Self.facts.skipped)
   const rules: List<Rule> = Self.facts.rules.map(rule.read)
 
-  fn fields(at: Str) -> List<Field> {
+  fn fields(at: Str, changes: Values) -> List<Field> {
     var found = List<Field>()
     for part<F> in Self {
-      found.append(F.fields(path.member(at, part.name, part.index)))
+      found.append(F.fields(path.member(at, part.name, part.index), changes))
     }
 
     field.narrow(edit found, at, rules)
@@ -157,12 +159,10 @@ every record of Recallable is Recallable {
         changes,
       )
     } catch failure {
-      refused = match failure {
-        Refusal(below) => below
-        Unmet(unmet) => refusal.for_rule(Self.facts.rules[unmet.rule], at, changes)
+      fail match failure {
+        Refusal(below) => below.narrowed(at, rules)
+        Unmet(unmet) => refusal.for_rule(rules[unmet.rule], at, Self.fields(at, changes), changes)
       }
-
-      fail refused.with_range_from(Self.fields(at))
     }
 
     // Our own proofs pass without this step, but an importer's need it for a record of 20 fields.
@@ -177,9 +177,9 @@ every record of Recallable is Recallable {
 }
 
 Array<T: Recallable, n> is Recallable {
-  fn fields(at: Str) -> List<Field> {
+  fn fields(at: Str, changes: Values) -> List<Field> {
     var found = List<Field>()
-    for index in 0..n { found.append(T.fields(path.item(at, index))) }
+    for index in 0..n { found.append(T.fields(path.item(at, index), changes)) }
     found
   }
 
@@ -239,10 +239,22 @@ Array<T: Recallable, n> is Recallable {
 
 // A variant or an optional is one field, since what's below it depends on its case.
 every variant of Recallable is Recallable {
-  fn fields(at: Str) -> List<Field> {
+  fn fields(at: Str, changes: Values) -> List<Field> {
     var names = List<Text>()
     for case in Self { names.push(case.name) }
-    [Field { path: at, kind: :choice(names) }]
+
+    var found: List<Field> = [Field { path: at, kind: :choice(names) }]
+    for case in Self {
+      if changes.get(at) is some(:choice(name)) and name == case.name {
+        for part<F> in case {
+          found.append(
+            F.fields(path.held(at, case.name, case.size, part.name, part.index), changes)
+          )
+        }
+      }
+    }
+
+    found
   }
 
   fn store(self, at: Str, edit values: Values) {
@@ -294,7 +306,14 @@ every variant of Recallable is Recallable {
 
 // A list is one field too, since its items depend on its size.
 List<T: Recallable> is Recallable {
-  fn fields(at: Str) -> List<Field> { [Field { path: at, kind: :list }] }
+  fn fields(at: Str, changes: Values) -> List<Field> {
+    var found: List<Field> = [Field { path: at, kind: :list }]
+    if changes.get(at) is some(:count(size)) {
+      for index in 0..size { found.append(T.fields(path.item(at, index), changes)) }
+    }
+
+    found
+  }
 
   fn store(self, at: Str, edit values: Values) {
     value.add(edit values, at, :count(@size))

@@ -110,7 +110,104 @@ test "any other rule is named by its source" {
   expect outcome(Fussy {}, "step", :whole(4))
     == "step: the recall would break the rule `it % 3 == 0` (its range is -15 to 15)"
 
-  expect outcome(Fussy {}, "quiet.gain", :whole(31))
-    == "quiet: the recall would break the rule `it.gain <= 30`"
   expect outcome(Fussy {}, "a", :whole(1)) == "the strip: the recall would break the rule `a == b`"
+}
+
+data Pair { gain: Int = 0, ratio: u8 = 1 }
+data Joined { gain: Int = 0, ratio: Int = 1 } where -15 <= gain <= 15 and 1 <= ratio <= 20
+data Nested { inner: Pair = Pair {} } where -15 <= inner.gain <= 15, inner.ratio <= 20
+data Repeated { gains: [Int; 3] = [0; 3] } where every g in gains { -15 <= g <= 15 }
+data Listed { pairs: List<Pair> = [Pair {}; 2].list() } where pairs.all(pair => pair.ratio <= 20)
+
+test "the field is named however its range is written" {
+  gain = each(i128(-16), 16, 1 << 70)
+  problem = "{gain} is outside its range, -15 to 15"
+  expect outcome(Joined {}, "gain", :whole(gain)) == "gain: {problem}"
+  expect outcome(Nested {}, "inner.gain", :whole(gain)) == "inner.gain: {problem}"
+  expect outcome(Repeated {}, "gains.1", :whole(gain)) == "gains.1: {problem}"
+}
+
+test "so is a later field, or one in a List or a refined record" {
+  ratio = each(21, 256)
+  expect outcome(Joined {}, "ratio", :whole(ratio))
+    == "ratio: {ratio} is outside its range, 1 to 20"
+  expect outcome(Listed {}, "pairs.1.ratio", :whole(ratio))
+    == "pairs.1.ratio: {ratio} is outside its range, 0 to 20"
+  expect outcome(Fussy {}, "quiet.gain", :whole(31))
+    == "quiet.gain: 31 is outside its range, 0 to 30"
+}
+
+pub type Claimed { gain: Int = 0, ratio: Int = 1 }
+  claim -15 <= @gain <= 15 and @ratio >= 1
+
+pub Claimed is Recallable { may read, build }
+
+test "a claim gives a range too" {
+  expect outcome(Claimed {}, "gain", :whole(16)) == "gain: 16 is outside its range, -15 to 15"
+}
+
+type Tenths = Decimal(1)
+
+// Each field but the last starts at the very end of its range.
+data Edges {
+  width: F32 = 0.1,
+  trim: Tenths = 0.3,
+  hold: Duration = 70ms,
+  id: Int = (1 << 60) - 1,
+  last: F64 = 0.0,
+} where width <= 0.1 and trim <= 0.3 and hold <= 70ms and id < 0x1000_0000_0000_0000 and last < 1.0
+
+test "of the fields that share a rule, the one that's outside its range is named" {
+  (path, value) = each(
+    ("width", Value.real32(0.10000001)),
+    ("trim", :decimal("0.4")),
+    ("hold", :microseconds(70_001)),
+    ("id", :whole(1 << 60)),
+    ("last", :real(1.0)),
+    ("last", :real(0.0 / 0.0)),
+  )
+
+  expect outcome(Edges {}, path, value).starts_with("{path}: {value} is outside its range")
+}
+
+data Trimmed { gains: [Int; 1] = [0], sends: List<Int> = [0], ratio: Int = 1 }
+  where gains.all(g => g <= 15) and sends.all(send => send <= 15) and ratio <= 20
+
+test "a stored value that's left out is never blamed" {
+  var live = Trimmed {}
+  stored = scenes.StoredStrip {
+    values: Map.of_pairs([("gains.1", :whole(99)), ("sends.0", :whole(99)), ("ratio", :whole(21))]),
+  }
+
+  expect scenes.recall(edit live, stored, Scope.full()) fails Refusal { path: "ratio", .. }
+}
+
+const limit = 15
+
+data Named { inner: Pair = Pair {}, gains: [Int; 2] = [0; 2], tags: List<u8> = [], level: Int = 0 }
+  where -limit <= inner.gain <= limit and level <= 9,
+    every g in gains { g.abs() <= 15 },
+    tags.size <= 0 and level >= 0
+
+test "a rule whose range can't be read names the part of the strip that it's about" {
+  expect outcome(Named {}, "inner.gain", :whole(16)).starts_with(
+    "inner.gain: the recall would break the rule `-limit <= inner.gain <= limit and level <= 9`"
+  )
+
+  expect outcome(Named {}, "level", :whole(10)) == "level: 10 is outside its range, 0 to 9"
+  expect outcome(Named {}, "gains.1", :whole(16)).starts_with("gains: the recall would break")
+
+  var live = Named {}, stored = scenes.store(Named {})
+  stored.values["tags"] = :count(1)
+  stored.values["tags.0"] = :whole(1)
+  expect scenes.recall(edit live, stored, Scope.full()) fails Refusal { path: "tags", .. }
+}
+
+fn Pair.is_tame(self) -> Bool { @gain <= 15 }
+
+type Tame = Pair where it.is_tame() and it.ratio % 2 == 1
+data Holder { pair: Tame = Pair {} }
+
+test "a rule that calls a method may be about any of its record" {
+  expect outcome(Holder {}, "pair.gain", :whole(16)).starts_with("pair: the recall would break")
 }
