@@ -39,19 +39,16 @@ pub fn between<N: Number>(low: N, high: N) -> Range {
 }
 
 pub fn of(declared: type_parts.Range) -> Range {
-  Range {
-    low: declared.low.map(end => bound(end.words, end.is_open)),
-    high: declared.high.map(end => bound(end.words, end.is_open)),
-  }
+  Range { low: declared.low.map(bound_at), high: declared.high.map(bound_at) }
 }
 
 // Keeps the tighter of the two bounds on each side.
 internal fn Range.narrow(edit self, other: Range) {
-  if other.low is some(low) and not (@low is some(known) and known.is_tighter_low(low)) {
+  if other.low is some(low) and not (@low is some(known) and known.is_tighter(low, :low)) {
     @low = low
   }
 
-  if other.high is some(high) and not (@high is some(known) and known.is_tighter_high(high)) {
+  if other.high is some(high) and not (@high is some(known) and known.is_tighter(high, :high)) {
     @high = high
   }
 }
@@ -67,7 +64,7 @@ type Side = low | high
 // Each kind is compared as its field would compare it. As an F64, the F32 0.1 is more than 0.1.
 fn Bound.admits(self, stored: Value, side: Side) -> Bool {
   match stored {
-    :whole(number) if @text.to_int() is some(end) => @is_inside(number, i128(end), side)
+    :whole(number) if @whole() is some(end) => @is_inside(number, end, side)
     :whole(number) => @is_inside(F64(number), @amount, side)
     :real(number) => @is_inside(number, @amount, side)
     :real32(number) => @is_inside(number, F32(@amount), side)
@@ -82,19 +79,29 @@ fn Bound.is_inside<N: Number>(self, number: N, end: N, side: Side) -> Bool {
   if side is :low { number > end } else { number < end }
 }
 
-fn Bound.is_tighter_low(self, other: Bound) -> Bool {
-  @amount > other.amount or @amount == other.amount and @is_open
+fn Bound.is_tighter(self, other: Bound, side: Side) -> Bool {
+  if @amount != other.amount { return other.is_inside(@amount, other.amount, side) }
+
+  // Large integers that differ may have the same nearest float.
+  if @whole() is some(own) and other.whole() is some(end) and own != end {
+    return other.is_inside(own, end, side)
+  }
+
+  @is_open
 }
 
-fn Bound.is_tighter_high(self, other: Bound) -> Bool {
-  @amount < other.amount or @amount == other.amount and @is_open
+fn Bound.whole(self) -> i128? {
+  @text.to_int().map(n => i128(n)) else @text.to_u64().map(n => i128(n))
 }
 
-pub fn bound(words: Str, is_open: Bool) -> Bound {
+fn bound_at(end: type_parts.End) -> Bound {
+  bound(end.words, end.is_open) else panic("a range ends at a number or a duration")
+}
+
+pub fn bound(words: Str, is_open: Bool) -> Bound? {
   amount = words.to_float()
     else words.to_inf_or_nan()
     else time.parse_duration(words.replace("_", ""))?.float_seconds()
-    else panic("a range ends at a number or a duration")
 
-  Bound { text: words, amount, is_open }
+  Bound { text: words, amount: try amount, is_open }
 }

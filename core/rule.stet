@@ -63,7 +63,7 @@ fn Rule.add_all(edit self, words: [Text], names: Names) {
 fn Rule.add(edit self, words: [Text], names: Names) {
   // The last token outside brackets opens them, if the condition ends with a bracketed part.
   opening = tokens.outermost(words).last() else return
-  if words[opening] is not "(" | "\{" { return @add_comparisons(words, names) }
+  if words[opening..] is not ["(" | "\{", _, ..] { return @add_comparisons(words, names) }
 
   inside = words[opening + 1..words.size - 1]
   match (words[..opening], inside) {
@@ -154,7 +154,8 @@ fn number_of(words: [Text]) -> Text? {
 // The pattern for a field that's written as `inner.gain` or `bands[2].gain`.
 fn pattern_of(words: [Text], names: Names) -> Text? {
   first = try words.first()
-  if not (first[0].is_letter() or first[0] == '_') { return none }
+  initial = try first.get(0)
+  if not (initial.is_letter() or initial == '_') { return none }
 
   (name, below) = first.cut('.')
   var pattern = path.join(names.get(name) else name, below else "")

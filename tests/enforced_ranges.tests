@@ -1,0 +1,58 @@
+// The range that's listed for a field, and named in its refusals, is the one that its type
+// enforces.
+import scenes { Bound, Recallable, Refusal, Scope }
+import ./console { Gain }
+
+// The last whole number that's inside a bound.
+fn end_of(bound: Bound?, inward: i128) -> i128 {
+  known = bound else panic("every integer has a range")
+  end = known.text.to_int().map(n => i128(n)) else known.text.to_u64().map(n => i128(n))
+  (end else panic("it's a whole number")) + if known.is_open { inward } else { 0 }
+}
+
+fn expect_ranges_are_enforced<S: Recallable>(strip: S) {
+  for field in scenes.fields<S>() {
+    (low, high) = (end_of(field.range.low, 1), end_of(field.range.high, -1))
+    for number in [low - 1, low, high, high + 1] {
+      var live = strip, stored = scenes.store(strip)
+      stored.values[field.path] = :whole(number)
+      if low <= number <= high {
+        _ = scenes.recall(edit live, stored, Scope.full())
+        expect scenes.store(live) == stored
+      } else {
+        expect scenes.recall(edit live, stored, Scope.full()) fails refusal
+          and refusal == Refusal {
+            path: field.path,
+            reason: :out_of_range(:whole(number)),
+            range: field.range,
+          }
+      }
+    }
+  }
+}
+
+data Widths { signed: (i8, i16, i32, Int), unsigned: (u8, u16, u32, u64) }
+
+test "each size of integer" (strip: Widths) { expect_ranges_are_enforced(strip) }
+
+type Cut = Gain where it < 0
+type Notes = [u8; 2] where every note in it { note <= 0x7f }
+data Band { gain: Gain = 0, width: u8 = 1 } where width is 1..100
+data Equaliser { bands: [Band; 3] = [Band {}; 3] } where bands.all(band => band.gain > -12)
+
+data Layered {
+  cut: Cut = -1,
+  notes: Notes = [0, 0],
+  eq: Equaliser = Equaliser {},
+  grid: [[Int; 2]; 2] = [[0; 2]; 2],
+  serial: u64 = 0,
+}
+  where cut >= -9 and (notes[1] < 100 and serial <= 18_000_000_000_000_000_000),
+    serial <= 18_000_000_000_000_000_001,
+    eq.bands[2].gain < 6,
+    eq.bands[2].gain <= 6,
+    every row in grid {
+      every cell in row { 99 >= cell >= -99 }
+    }
+
+test "ranges that several types and rules narrow" { expect_ranges_are_enforced(Layered {}) }
