@@ -70,6 +70,17 @@ pub fn nothing_is_clamped(edit live: Strip, stored: StoredStrip, scope: Scope<St
   _ = scenes.recall(edit live, stored, scope)
 }
 
+// An engineer isn't sent to a field that they left out, or shown a value that the scene doesn't
+// have.
+pub fn a_refusal_names_what_was_stored(edit live: Strip, stored: StoredStrip, scope: Scope<Strip>)
+    fails Refusal {
+  claim if fails Refusal { path: at, reason: :out_of_range(quoted), .. } {
+    scope.covers(at) and identical(stored.values.get(at), some(quoted))
+  }
+
+  _ = scenes.recall(edit live, stored, scope)
+}
+
 pub fn the_full_scope_restores(edit live: Strip, saved: Strip) fails Refusal {
   claim succeeds and identical(live, saved)
 

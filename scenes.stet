@@ -97,6 +97,10 @@ pub fn recall<S: Recallable>(edit live: S, stored: StoredStrip, scope: Scope<S>)
     live.is_recall_of(some(old live), "", stored.in_scope(scope))
   }
 
+  claim if fails refused {
+    refusal.quotes(refused.reason, stored.in_scope(scope).get(refused.path))
+  }
+
   // It's refused only if the type has no value that would do.
   claim every wanted: S {
     if wanted.is_recall_of(some(old live), "", stored.in_scope(scope)) {
@@ -190,7 +194,8 @@ spec fn is_outcome<S: Recallable>(
 
   match outcome {
     :recalled(_) => after.is_recall_of(some(before), "", changes)
-    :refused(_) => identical(after, before)
+    :refused(refused) => identical(after, before)
+      and refusal.quotes(refused.reason, changes.get(refused.path))
       and every wanted: S { not wanted.is_recall_of(some(before), "", changes) }
     :not_chosen | :not_stored => false
   }
@@ -199,7 +204,7 @@ spec fn is_outcome<S: Recallable>(
 fn try_recall<S: Recallable>(edit live: S, stored: StoredStrip, scope: Scope<S>) -> Outcome {
   claim is_outcome(result, old live, live, true, some(stored), scope)
 
-  recalled = recall(edit live, stored, scope) catch refusal { return :refused(refusal) }
+  recalled = recall(edit live, stored, scope) catch refused { return :refused(refused) }
   :recalled(recalled)
 }
 

@@ -33,8 +33,21 @@ Refusal is Shown {
   }
 }
 
+// Whether a reason tells the truth about what's stored at its refusal's path.
+pub spec fn quotes(reason: Reason, stored: Value?) -> Bool {
+  match reason {
+    :out_of_range(quoted) | :inexact(quoted) | :wrong_kind(quoted) =>
+      identical(stored, some(quoted))
+    :unknown_choice(name) => stored is some(:choice(chosen)) and chosen == name
+    :missing => stored is none
+    :broken_rule(_) => true
+  }
+}
+
 // The refusal for a rule that the type at a path would no longer meet, given that type's fields.
 pub fn for_rule(broken: Rule, at: Str, fields: [Field], changes: Values) -> Refusal {
+  claim quotes(result.reason, changes.get(result.path))
+
   for field in fields {
     stored = changes.get(field.path) else continue
     is_outside = broken.limits.any(
@@ -72,6 +85,8 @@ fn subject(broken: Rule, at: Str, fields: [Field]) -> Text {
 
 // Each type on the way out from a field may narrow its range, so each calls this with its rules.
 internal fn Refusal.narrowed(take self, at: Str, rules: [Rule]) -> Refusal {
+  claim result.path == old @path and identical(result.reason, old @reason)
+
   var refused = self
   for each in rules {
     for limit in each.limits {

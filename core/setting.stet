@@ -16,6 +16,7 @@ pub trait Setting: Owned + Copy {
   // It accepts just the values that the type can hold, and doesn't alter them.
   from_value(stored: Value) -> Self fails Reason
     claim if succeeds { result.holds(stored) }
+    claim if fails reason { refusal.quotes(reason, some(stored)) }
     claim every exact: Self {
       if exact.holds(stored) { succeeds and identical(result, exact) }
     }

@@ -32,6 +32,7 @@ pub trait Recallable: Owned + Copy reads, builds {
   // every `where` is tested before anything changes.
   recalled(live: Self?, at: Str, changes: Values) -> Self fails Refusal
     claim if succeeds { result.is_recall_of(live, at, changes) }
+    claim if fails refused { refusal.quotes(refused.reason, changes.get(refused.path)) }
     claim if fails {
       every wanted: Self { not wanted.is_recall_of(live, at, changes) }
     }
