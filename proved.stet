@@ -28,6 +28,27 @@ pub data Strip {
   fader: Level,
 }
 
+pub fn the_paths_are_the_fields() -> List<Text> {
+  claim every at: Text { result.has(at) == is_field(at) }
+  claim every one, at in result {
+    every other in 0..result.size { one == other or at != result[other] }
+  }
+
+  scenes.paths<Strip>()
+}
+
+spec fn is_field(at: Str) -> Bool {
+  at is "name" | "preamp.gain" | "preamp.phantom" | "preamp.trim" | "gate" | "pan.0" | "pan.1"
+      | "groups" | "fader"
+    or any band in 0..4 { is_band_field(at, path.item_of("eq.bands", band)) }
+}
+
+spec fn is_band_field(at: Str, band: Str) -> Bool {
+  at == path.child_of(band, "gain")
+    or at == path.child_of(band, "width")
+    or at == path.child_of(band, "shape")
+}
+
 pub fn the_rest_is_left_alone(edit live: Strip, stored: StoredStrip, scope: Scope<Strip>) {
   claim scope.covers("preamp.gain") or live.preamp.gain == old live.preamp.gain
   claim scope.covers("preamp.trim") or live.preamp.trim == old live.preamp.trim

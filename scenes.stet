@@ -69,7 +69,16 @@ pub data Recalled {
 pub fn fields<S: Recallable>() -> List<Field> { S.fields("", Map()) }
 
 // The path of every field of a strip type, such as "eq.bands.2.gain".
-pub fn paths<S: Recallable>() -> List<Text> { fields<S>().map(each => each.path) }
+pub fn paths<S: Recallable>() -> List<Text> {
+  claim every wanted: Text { result.has(wanted) == S.has_field("", wanted) }
+
+  // None is listed twice, or is below another.
+  claim every one, at in result {
+    every other in 0..result.size { one == other or not path.within(at, result[other]) }
+  }
+
+  fields<S>().map(each => each.path)
+}
 
 // The paths that have fields below them, such as "eq" and "eq.bands.2", each before its children.
 pub fn parent_paths<S: Recallable>() -> List<Text> {

@@ -10,6 +10,9 @@ pub data Field { path: Text, kind: Kind, range: Range = Range {} }
 
 // Narrows the fields' ranges by the rules of the type that's at a path.
 pub fn narrow(edit fields: List<Field>, at: Str, rules: [Rule]) {
+  claim fields.size == old fields.size
+    and every index, field in fields { field.path == (old fields)[index].path }
+
   for rule in rules {
     for limit in rule.limits {
       pattern = path.join(at, limit.pattern)
@@ -17,5 +20,52 @@ pub fn narrow(edit fields: List<Field>, at: Str, rules: [Rule]) {
         if path.matches(field.path, pattern) { field.range.narrow(limit.range) }
       }
     }
+  }
+}
+
+pub fn append(edit fields: List<Field>, take more: List<Field>) {
+  claim identical(fields, old fields + old more)
+  claim every wanted: Text {
+    lists(fields, wanted) == (lists(old fields, wanted) or lists(old more, wanted))
+  }
+
+  fields.append(more)
+}
+
+pub spec fn lists(fields: [Field], wanted: Str) -> Bool {
+  opaque
+  any field in fields { field.path == wanted }
+}
+
+pub spec fn are_inside(fields: [Field], at: Str) -> Bool {
+  every field in fields { path.inside(field.path, at) }
+}
+
+// No field has another's path, or is below another.
+pub spec fn are_apart(fields: [Field]) -> Bool {
+  every one in 0..fields.size {
+    every other in 0..fields.size {
+      one == other or not path.within(fields[one].path, fields[other].path)
+    }
+  }
+}
+
+// The fields of some of a record's parts, which have these names.
+pub spec fn are_children(fields: [Field], at: Str, names: [Text]) -> Bool {
+  opaque
+  are_apart(fields) and every field in fields {
+    any name in names {
+      path.is_name(name) and path.within(field.path, path.child_of(at, name))
+    }
+  }
+}
+
+pub proof fn one_more_child(fields: [Field], more: [Field], at: Str, names: [Text], name: Text) {
+  require path.is_name(name), not names.has(name)
+
+  claim if are_children(fields, at, names)
+      and are_apart(more)
+      and are_inside(more, path.child_of(at, name)) {
+    are_children(fields + more, at, names + [name])
   }
 }

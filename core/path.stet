@@ -87,7 +87,11 @@ pub spec fn child_of(parent: Str, name: Str) -> Str {
 pub spec fn item_of(parent: Str, index: Int) -> Str { child_of(parent, "{index}") }
 
 pub spec fn member_of(parent: Str, name: Str, index: Int) -> Str {
-  child_of(parent, if name == "" { "{index}" } else { name })
+  child_of(parent, name_of(name, index))
+}
+
+pub inline spec fn name_of(name: Str, index: Int) -> Str {
+  if name == "" { "{index}" } else { name }
 }
 
 pub spec fn held_of(variant: Str, case_name: Str, case_size: Int, name: Str, index: Int) -> Str {
@@ -98,9 +102,45 @@ pub spec fn held_of(variant: Str, case_name: Str, case_size: Int, name: Str, ind
   }
 }
 
+pub spec fn within(path: Str, parent: Str) -> Bool {
+  path == parent or path.starts_with(parent + ".")
+}
+
+// The same, except that every path is inside the strip's own.
+pub spec fn inside(path: Str, parent: Str) -> Bool { parent == "" or within(path, parent) }
+
+pub spec fn is_name(name: Str) -> Bool { name != "" and not name.has('.') }
+
 // Whatever covers a field covers the fields below it.
 pub proof fn children_stay_within(at: Str, name: Str, parent: Str) {
   require not at.is_empty(), is_within(at, parent)
 
   claim is_within(child(at, name), parent)
+}
+
+pub proof fn within_is_transitive(path: Str, middle: Str, parent: Str) {
+  about within(path, middle), within(middle, parent)
+  claim if within(path, middle) and within(middle, parent) { within(path, parent) }
+}
+
+pub proof fn children_are_inside(path: Str, at: Str, name: Str) {
+  about within(path, child_of(at, name))
+  claim if within(path, child_of(at, name)) { inside(path, at) }
+}
+
+// No path is below two of a parent's children.
+pub proof fn children_are_apart(path: Str, at: Str, one: Str, other: Str) {
+  require is_name(one), is_name(other)
+
+  about within(path, child_of(at, one)), within(path, child_of(at, other))
+  claim if within(path, child_of(at, one)) and within(path, child_of(at, other)) { one == other }
+}
+
+pub proof fn items_are_apart(path: Str, at: Str, one: Int, other: Int) {
+  about within(path, item_of(at, one)), within(path, item_of(at, other))
+
+  claim if within(path, item_of(at, one)) and within(path, item_of(at, other)) { one == other }
+
+  children_are_apart(path, at, "{one}", "{other}")
+  distinct_ints_print_differently(one, other)
 }

@@ -13,6 +13,14 @@ pub trait Recallable: Owned + Copy reads, builds {
   // that `changes` has a value for come the fields of what it would hold. A stored count may be
   // damaged, so only pass changes that those have accepted.
   fields(at: Str, changes: Values) -> List<Field>
+    claim if changes.is_empty() {
+      every wanted: Text { Self.has_field(at, wanted) == field.lists(result, wanted) }
+    }
+    claim if changes.is_empty() { field.are_inside(result, at) }
+    claim if changes.is_empty() { field.are_apart(result) }
+
+  // Whether this type, at a path, has a field whose path is `wanted`.
+  spec has_field(at: Str, wanted: Str) -> Bool
 
   // Adds the value of each field at or below a path. Whatever is added later, recalling them gives
   // this value back.
@@ -50,6 +58,8 @@ every Setting is Recallable {
     [Field { path: at, kind: Self.kind(), range: Self.range() }]
   }
 
+  spec fn has_field(at: Str, wanted: Str) -> Bool { wanted == at }
+
   fn store(self, at: Str, edit values: Values) { value.add(edit values, at, @value()) }
 
   spec fn is_recall_of(self, live: Self?, at: Str, changes: Values) -> Bool {
@@ -65,6 +75,8 @@ every Setting is Recallable {
 
 every Decimal is Recallable {
   fn fields(at: Str, _changes: Values) -> List<Field> { [Field { path: at, kind: :decimal }] }
+
+  spec fn has_field(at: Str, wanted: Str) -> Bool { wanted == at }
 
   fn store(self, at: Str, edit values: Values) { value.add(edit values, at, :decimal(@text())) }
 
@@ -89,6 +101,14 @@ every wrapper of Recallable is Recallable {
     for _part<F> in Self { found.append(F.fields(at, changes)) }
     field.narrow(edit found, at, rules)
     found
+  }
+
+  spec fn has_field(at: Str, wanted: Str) -> Bool {
+    for _part<F> in Self {
+      if F.has_field(at, wanted) { return true }
+    }
+
+    false
   }
 
   fn store(self, at: Str, edit values: Values) {
@@ -120,12 +140,29 @@ every record of Recallable is Recallable {
 
   fn fields(at: Str, changes: Values) -> List<Field> {
     var found = List<Field>()
+    spec var names = List<Text>()
     for part<F> in Self {
-      found.append(F.fields(path.member(at, part.name, part.index), changes))
+      // Our own proofs pass without these steps, but an importer's need them for a wide record.
+      invariant if changes.is_empty() { field.are_children(found, at, names) }
+
+      more = F.fields(path.member(at, part.name, part.index), changes)
+      spec name = path.name_of(part.name, part.index)
+      prove path.is_name(name) and not names.has(name)
+      proof field.one_more_child(found, more, at, names, name)
+      spec names = names + [name]
+      field.append(edit found, more)
     }
 
     field.narrow(edit found, at, rules)
     found
+  }
+
+  spec fn has_field(at: Str, wanted: Str) -> Bool {
+    for part<F> in Self {
+      if F.has_field(path.member_of(at, part.name, part.index), wanted) { return true }
+    }
+
+    false
   }
 
   fn store(self, at: Str, edit values: Values) {
@@ -180,8 +217,21 @@ every record of Recallable is Recallable {
 Array<T: Recallable, n> is Recallable {
   fn fields(at: Str, changes: Values) -> List<Field> {
     var found = List<Field>()
-    for index in 0..n { found.append(T.fields(path.item(at, index), changes)) }
+    for index in 0..n {
+      invariant if changes.is_empty() {
+        field.are_apart(found) and every each in found {
+          any done in 0..index { path.within(each.path, path.item_of(at, done)) }
+        }
+      }
+
+      found.append(T.fields(path.item(at, index), changes))
+    }
+
     found
+  }
+
+  spec fn has_field(at: Str, wanted: Str) -> Bool {
+    any index in 0..n { T.has_field(path.item_of(at, index), wanted) }
   }
 
   fn store(self, at: Str, edit values: Values) {
@@ -258,6 +308,8 @@ every variant of Recallable is Recallable {
     found
   }
 
+  spec fn has_field(at: Str, wanted: Str) -> Bool { wanted == at }
+
   fn store(self, at: Str, edit values: Values) {
     match self {
       for case(held) => {
@@ -315,6 +367,8 @@ List<T: Recallable> is Recallable {
 
     found
   }
+
+  spec fn has_field(at: Str, wanted: Str) -> Bool { wanted == at }
 
   fn store(self, at: Str, edit values: Values) {
     value.add(edit values, at, :count(@size))
