@@ -2,7 +2,8 @@
 // a strip with every shape of field, and states the rules again in terms of that strip's own
 // fields.
 import ./core/path
-import ./scenes { Refusal, Scene, Scope, StoredStrip }
+import ./core/strip
+import ./scenes { Refusal, Scene, Scope, StoredStrip, UnknownPath }
 
 must be proved
 
@@ -47,6 +48,14 @@ spec fn is_band_field(at: Str, band: Str) -> Bool {
   at == path.child_of(band, "gain")
     or at == path.child_of(band, "width")
     or at == path.child_of(band, "shape")
+}
+
+// These aren't claims of `store`, since they'd make an importer's proofs much slower.
+pub fn the_listed_paths_are_stored(saved: Strip) -> StoredStrip {
+  claim strip.adds_every_field<Strip>(Map(), result.values, "")
+  claim strip.adds_only_fields<Strip>(Map(), result.values, "")
+
+  scenes.store(saved)
 }
 
 pub fn the_rest_is_left_alone(edit live: Strip, stored: StoredStrip, scope: Scope<Strip>) {
@@ -110,7 +119,7 @@ pub fn the_full_scope_restores(edit live: Strip, saved: Strip) fails Refusal {
 
 // The equaliser and fader on channels one to eight.
 pub fn a_show_keeps_its_preamps(edit console: [Strip], scene: Scene) {
-  claim every channel, strip in console { strip.preamp == (old console)[channel].preamp }
+  claim every channel, after in console { after.preamp == (old console)[channel].preamp }
   claim every channel in 8..console.size { identical(console[channel], (old console)[channel]) }
 
   _ = scenes.recall_scene(edit console, scene, [0, 1, 2, 3, 4, 5, 6, 7], Scope.of([

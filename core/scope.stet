@@ -22,6 +22,10 @@ pub fn Scope.full() -> Scope<S> {
 // The scope that covers these paths and everything below them. Each is a field's path, or a
 // parent's. They may overlap, and be in any order.
 pub fn Scope.of(paths: [Str]) -> Scope<S> fails UnknownPath {
+  claim succeeds == every chosen in paths {
+    any field: Text { S.has_field("", field) and path.is_within(field, chosen) }
+  }
+
   claim if succeeds {
     every field: Text {
       result.covers(field) == any chosen in paths { path.is_within(field, chosen) }

@@ -30,6 +30,8 @@ pub trait Recallable: Owned + Copy reads, builds {
         includes(later, old values) and every live: Self? { @is_recall_of(live, at, later) }
       }
     }
+    claim adds_every_field<Self>(old values, values, at)
+    claim adds_only_fields<Self>(old values, values, at)
 
   // What a recall means: each field that `changes` has a value for holds exactly that value, and
   // every other field is as it is in `live`.
@@ -51,6 +53,24 @@ pub trait Recallable: Owned + Copy reads, builds {
     }
 
   else "A strip can hold numbers, Bools, Text, Durations, records, arrays, Lists and variants."
+}
+
+pub spec fn adds_every_field<T: Recallable>(before: Values, after: Values, at: Str) -> Bool {
+  opaque
+  every key: Text {
+    if before.has(key) or T.has_field(at, key) { after.has(key) }
+  }
+}
+
+// Each path that was added is that of one of T's fields, or is below one.
+pub spec fn adds_only_fields<T: Recallable>(before: Values, after: Values, at: Str) -> Bool {
+  opaque
+  every key: Text {
+    if after.has(key) and not before.has(key) {
+      path.inside(key, at)
+        and any owner: Text { T.has_field(at, owner) and path.inside(key, owner) }
+    }
+  }
 }
 
 every Setting is Recallable {
@@ -166,7 +186,11 @@ every record of Recallable is Recallable {
   }
 
   fn store(self, at: Str, edit values: Values) {
+    spec before = values
     for part in Self {
+      // Our own proofs pass without this invariant, but an importer's need it for a wide record.
+      invariant adds_only_fields<Self>(before, values, at)
+
       self[part].store(path.member(at, part.name, part.index), edit values)
     }
   }

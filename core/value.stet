@@ -40,6 +40,7 @@ pub spec fn includes(all: Values, few: Values) -> Bool {
 }
 
 pub fn add(edit values: Values, at: Str, take value: Value) {
+  claim every key: Text { values.has(key) == (key == at or (old values).has(key)) }
   claim every later: Values {
     if includes(later, values) {
       includes(later, old values) and identical(later.get(at), some(old value))
