@@ -3,7 +3,7 @@
 // fields.
 import ./core/path
 import ./core/strip
-import ./scenes { Refusal, Scene, Scope, StoredStrip, UnknownPath }
+import ./scenes { Recallable, Refusal, Scene, Scope, StoredStrip, UnknownPath, Value }
 
 must be proved
 
@@ -127,4 +127,53 @@ pub fn a_show_keeps_its_preamps(edit console: [Strip], scene: Scene) {
   ])) catch _ {
     return
   }
+}
+
+// Whatever else is in scope, a path brings back its own field.
+pub fn each_path_recalls_its_own_field(edit live: Strip, saved: Strip, scope: Scope<Strip>)
+    fails Refusal {
+  claim fails or not scope.covers("name") or live.name == saved.name
+  claim fails or not scope.covers("preamp.gain") or live.preamp.gain == saved.preamp.gain
+  claim fails or not scope.covers("preamp.phantom") or live.preamp.phantom == saved.preamp.phantom
+  claim fails or not scope.covers("preamp.trim") or live.preamp.trim == saved.preamp.trim
+  claim fails or not scope.covers("pan.0") or live.pan.0 == saved.pan.0
+  claim fails or not scope.covers("pan.1") or live.pan.1 == saved.pan.1
+  claim fails or not scope.covers("fader") or identical(live.fader, saved.fader)
+
+  _ = scenes.recall(edit live, scenes.store(saved), scope)
+}
+
+// A scope that covers a parent covers each field that's derived below it, wherever the parent is.
+pub proof fn a_parent_covers_its_fields(scope: Scope<Strip>, parent: Str) {
+  require not parent.is_empty(), scope.covers(parent)
+
+  claim covers_fields<Preamp>(scope, parent)
+  claim covers_fields<Equaliser>(scope, parent)
+  claim covers_fields<[Band; 4]>(scope, parent)
+  claim covers_fields<Band>(scope, parent)
+  claim covers_fields<(i8, i8)>(scope, parent)
+}
+
+fn covers_fields<T: Recallable>(scope: Scope<Strip>, parent: Str) -> Bool {
+  T.fields(parent, Map()).all(each => scope.covers(each.path))
+}
+
+// The paths that are listed leave nothing out, so a scope of them all is as good as the full one.
+pub fn the_listed_paths_restore(edit live: Strip, saved: Strip) fails Refusal | UnknownPath {
+  claim succeeds and identical(live, saved)
+
+  stored = scenes.store(saved)
+  prove strip.adds_only_fields<Strip>(Map(), stored.values, "")
+  _ = scenes.recall(edit live, stored, listed_scope<Strip>())
+}
+
+fn listed_scope<S: Recallable>() -> Scope<S> fails UnknownPath {
+  claim succeeds and every values: Map<Text, Value> {
+    if strip.adds_only_fields<S>(Map(), values, "") {
+      every at, _ in values { result.covers(at) }
+    }
+  }
+
+  prove not S.has_field("", "")
+  Scope.of(scenes.paths<S>())
 }
