@@ -177,3 +177,11 @@ fn listed_scope<S: Recallable>() -> Scope<S> fails UnknownPath {
   prove not S.has_field("", "")
   Scope.of(scenes.paths<S>())
 }
+
+// No channel is stored in another's place.
+pub fn a_scene_holds_each_channel(console: [Strip]) -> Scene {
+  claim result.strips.size == console.size
+    and every channel, stored in result.strips { identical(stored, scenes.store(console[channel])) }
+
+  scenes.store_scene(console)
+}
