@@ -140,7 +140,4 @@ pub proof fn items_are_apart(path: Str, at: Str, one: Int, other: Int) {
   about within(path, item_of(at, one)), within(path, item_of(at, other))
 
   claim if within(path, item_of(at, one)) and within(path, item_of(at, other)) { one == other }
-
-  children_are_apart(path, at, "{one}", "{other}")
-  distinct_ints_print_differently(one, other)
 }
