@@ -67,6 +67,9 @@ test "a value of another kind is refused" {
   expect outcome(Strip {}, "fader", :whole(-60))
     == "fader: -60 is the wrong kind of value (its range is -90.0 to 10.0)"
 
+  other = each("trim", "attack", "width")
+  expect outcome(Exotic {}, other, :whole(1)).starts_with("{other}: 1 is the wrong kind of value")
+
   expect outcome(Strip {}, "eq.bands.1.shape", :choice("tilt"))
     == "eq.bands.1.shape: there's no choice called tilt"
 }
@@ -210,4 +213,17 @@ data Holder { pair: Tame = Pair {} }
 
 test "a rule that calls a method may be about any of its record" {
   expect outcome(Holder {}, "pair.gain", :whole(16)).starts_with("pair: the recall would break")
+}
+
+data Vague { gain: Int = 0, is_on: Bool = true, tap: Int? = none, inner: Pair = Pair {} }
+  where is_on and gain <= 9, tap is none and gain >= -9, 1 <= inner.gain + inner.ratio
+
+test "a rule that isn't a range names the fields that it reads" {
+  expect outcome(Vague {}, "is_on", :flag(false)).starts_with("is_on: the recall would break")
+  expect outcome(Vague {}, "inner.gain", :whole(-1)).starts_with("inner: the recall would break")
+
+  var live = Vague {}, stored = scenes.store(Vague {})
+  stored.values["tap"] = :choice("some")
+  stored.values["tap.some"] = :whole(1)
+  expect scenes.recall(edit live, stored, Scope.full()) fails Refusal { path: "tap", .. }
 }
