@@ -18,12 +18,14 @@ pub data Preamp { gain: u8, phantom: Bool, trim: Trim } where gain <= 60
 pub data Band { gain: Gain, width: F32, shape: Shape }
 pub data Equaliser { bands: [Band; 4] }
 pub data Gate { threshold: Gain, attack: Attack = 1ms }
+pub type Insert = off | delay(time: u16, mix: u8)
 
 pub data Strip {
   name: Text,
   preamp: Preamp,
   eq: Equaliser,
   gate: Gate?,
+  insert: Insert,
   pan: (i8, i8),
   groups: List<u8>,
   fader: Level,
@@ -39,8 +41,8 @@ pub fn the_paths_are_the_fields() -> List<Text> {
 }
 
 spec fn is_field(at: Str) -> Bool {
-  at is "name" | "preamp.gain" | "preamp.phantom" | "preamp.trim" | "gate" | "pan.0" | "pan.1"
-      | "groups" | "fader"
+  at is "name" | "preamp.gain" | "preamp.phantom" | "preamp.trim" | "gate" | "insert" | "pan.0"
+      | "pan.1" | "groups" | "fader"
     or any band in 0..4 { is_band_field(at, path.item_of("eq.bands", band)) }
 }
 
@@ -62,6 +64,7 @@ pub fn the_rest_is_left_alone(edit live: Strip, stored: StoredStrip, scope: Scop
   claim scope.covers("preamp.gain") or live.preamp.gain == old live.preamp.gain
   claim scope.covers("preamp.trim") or live.preamp.trim == old live.preamp.trim
   claim scope.covers("gate") or live.gate == old live.gate
+  claim scope.covers("insert") or live.insert == old live.insert
   claim scope.covers("groups") or live.groups == old live.groups
   claim scope.covers("fader") or identical(live.fader, old live.fader)
   claim every band in 0..4 {
