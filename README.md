@@ -44,19 +44,35 @@ demo/main.stet recalls several channels from a show file that an older build sav
 - Records, tuples and arrays, to any depth. Each of their fields has its own path. An array needs at least one item.
 - Variants, optionals and Lists. Each is one field, which is in scope or out of it as a whole.
 
-A range is a `where` on the field's type, or on its record, as in `where gain <= 60, 1 <= ratio <= 20`. Give each field its own condition, with commas between them. Any other rule is enforced too, such as `low < high`, but its refusal quotes the rule, and names the record or field that has it.
+A range is a `where` on the field's type, or on a type that holds it, such as any of these:
+- `where gain <= 60, 1 <= ratio <= 20`, or the same with `and`
+- `where -15 <= inner.gain <= 15`, `where bands[2].gain <= 6` or `where ratio is 1..=20`
+- `where every g in gains { -15 <= g <= 15 }` or `where bands.all(band => band.gain <= 15)`
+
+A bound can be a named constant or a sum only in a condition that compares just `it`, or one of the record's own fields, as in `type Gain = Int where -limit <= it <= limit`. Elsewhere, write the number out.
+
+Any other rule is enforced too, such as `low < high`, `gain.abs() <= 15` or `inner.gain <= limit`, but it doesn't narrow the range that's listed. Its refusal quotes the rule, and names the field that it's about, or a parent if it's about several.
 
 The module that calls the package has to be able to name all of the strip's types, so make them `pub` if they're in another. A record with private fields opts in with `pub Strip is scenes.Recallable { may read, build }`. It can't `skip` a field, so leave meters and the like out of the scope instead.
 
 ## What's proved
-The proofs are for the strip in proved.stet, which has every shape of field, and for the demo's. They cover any live strip, stored strip and scope, for calls that return.
+The proofs are for the strip in proved.stet, which has every shape of field. They cover any live strip, stored strip and scope, for calls that return.
 - A field that's out of scope, or that the scene has no value for, stays exactly as it was. So does a variant, an optional or a List, with all that it holds.
 - A recalled field has exactly the stored value, so one that's out of range is refused. A refused recall changes nothing.
 - A recall is refused only if no valid strip has the values that it asks for.
-- Storing a strip and recalling it with the full scope gives back that strip.
-- A scope covers the paths that it was given and the paths below them, and no others.
-- In a scene, each chosen channel is recalled or refused by itself, and the others don't change.
+- If a refusal quotes a stored value, that value is in scope and is stored at the path that's named. That it's the value at fault is only tested.
+- Storing a strip and recalling it with the full scope gives back that strip. So does a scope of all the paths that `paths` lists.
+- `paths` lists each field once, and none is below another. `store` gives a value for each of them, and anything else that it gives is below one.
+- `Scope.of` accepts a path just if a listed path is at or below it. The scope covers the paths that it was given and the paths below them, and no others. That includes every field that's derived below a parent.
+- A scene holds each channel in its own place. Each chosen channel is recalled or refused by itself, and the others don't change.
 
-If a claim of your own relies on these, or a record in your strip has one, they're proved again for your strip's type. That has worked for records of 33 fields, but not of 44, so group a wider one into sections.
+Your own strip runs the same code. If a claim of yours relies on these, or a record in your strip has one, they're proved again for your strip's type. test/importer_proofs.sh does that for a record of 33 fields. It hasn't worked for one of 44, so group a wider one into sections.
 
-That no two fields share a path is checked on every store and recall. These are only tested: the lists of paths and ranges, what a refusal or a recall's result says, the refusal of unknown paths, and saving as JSON or bytes.
+## What's tested or checked
+These are only tested:
+- The ranges that are listed and named, and that they're the ones enforced. Most forms of range are read from the rule's source. That reading never decides whether a value fits, so a slip in it can't let a bad value in.
+- Which field a refusal blames and why, and the lists `not_in_scene` and `not_in_strip`. Recalls of damaged scenes are compared with two plain models, one of which has optionals, Lists and variants that hold values.
+- The order of `paths`, each field's kind, `parent_paths`, and saving as JSON or bytes.
+- That a strip doesn't build if it has a skipped field, an empty array, a Map or a Set (test/refused_strips.sh).
+
+That no two stored values share a path, including those inside a variant or a List, is checked on every store and recall.
