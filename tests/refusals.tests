@@ -227,3 +227,12 @@ test "a rule that isn't a range names the fields that it reads" {
   stored.values["tap.some"] = :whole(1)
   expect scenes.recall(edit live, stored, Scope.full()) fails Refusal { path: "tap", .. }
 }
+
+data Crossed { low: u16 = 20, high: u16 = 2000 } where low < high, 20 <= low <= 400
+data Tight { filters: Filters = Filters {} } where filters.low <= 400
+
+test "a value that's out of range is named, even if it breaks another rule first" {
+  expect outcome(Crossed {}, "low", :whole(5000)) == "low: 5000 is outside its range, 20 to 400"
+  expect outcome(Tight {}, "filters.low", :whole(30_000))
+    == "filters.low: 30000 is outside its range, 0 to 400"
+}
