@@ -56,3 +56,55 @@ data Layered {
     }
 
 test "ranges that several types and rules narrow" { expect_ranges_are_enforced(Layered {}) }
+
+// Each range here is tested after some rule that isn't one: in the same `where`, in a type further
+// in, or in a List's item or a variant's case.
+type Step = Int where it % 3 == 0, -15 <= it <= 15
+data Span { low: u8 = 1, high: u8 = 200 } where low < high
+type Narrow = Span where it.low + it.high <= 300, it.high >= 100
+type Slot = off | span(Span)
+
+data Tangled {
+  step: Step = 0,
+  sum: i8 = 0,
+  span: Span = Span {},
+  narrow: Narrow = Span {},
+  spans: [Span; 2] = [Span {}; 2],
+  more: List<Span> = [Span {}; 2].list(),
+  slot: Slot = :span(Span {}),
+}
+  where step + sum <= 20,
+    sum <= 20,
+    span.low <= 50 and narrow.low <= 60,
+    every each in spans { each.high >= 70 },
+    more.all(each => each.low <= 80)
+
+const tangled_ranges: List<(Text, Int, Int)> = [
+  ("step", -15, 15),
+  ("sum", -128, 20),
+  ("span.low", 0, 50),
+  ("narrow.low", 0, 60),
+  ("narrow.high", 100, 255),
+  ("spans.1.high", 70, 255),
+  ("more.1.low", 0, 80),
+  ("slot.span.low", 0, 255),
+]
+
+test "whatever else it breaks, the one value that's out of range is named, with its range" {
+  (path, low, high) = each(tangled_ranges)
+  for number in -300..=300 {
+    var live = Tangled {}, stored = scenes.store(Tangled {})
+    stored.values[path] = :whole(number)
+    _ = scenes.recall(edit live, stored, Scope.full()) catch refusal {
+      if low <= number <= high {
+        expect refusal.reason is :broken_rule(_)
+      } else {
+        expect "{refusal}" == "{path}: {number} is outside its range, {low} to {high}"
+      }
+
+      continue
+    }
+
+    expect low <= number <= high
+  }
+}
