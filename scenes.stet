@@ -118,7 +118,10 @@ pub fn recall<S: Recallable>(edit live: S, stored: StoredStrip, scope: Scope<S>)
   }
 
   changes = stored.in_scope(scope)
-  live = S.recalled(copy live, "", changes)
+  live = S.recalled(copy live, "", changes) catch refusal.Breach(breach) {
+    fail breach.refusal(changes)
+  }
+
   mismatches(changes, store(live).in_scope(scope))
 }
 

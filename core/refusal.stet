@@ -44,25 +44,30 @@ pub spec fn quotes(reason: Reason, stored: Value?) -> Bool {
   }
 }
 
-// The refusal for a rule that the type at a path would no longer meet, given that type's fields.
-pub fn for_rule(broken: Rule, at: Str, fields: [Field], changes: Values) -> Refusal {
+// A rule that the type at a path would no longer meet, and that type's fields. It only becomes a
+// refusal at the top of the strip, since any type on the way out may narrow their ranges.
+pub data Breach { rule: Rule, at: Text, fields: List<Field> }
+
+internal fn Breach.narrowed(take self, at: Str, rules: [Rule]) -> Breach {
+  var breach = self
+  field.narrow(edit breach.fields, at, rules)
+  breach
+}
+
+// A stored value that's out of range is blamed first, whichever rule it happened to break.
+pub fn Breach.refusal(self, changes: Values) -> Refusal {
   claim quotes(result.reason, changes.get(result.path))
 
-  for field in fields {
-    stored = changes.get(field.path) else continue
-    is_outside = broken.limits.any(
-      limit => limit.applies_to(field.path, at)
-        and (broken.is_one_range or limit.range.excludes(stored))
-    )
-
-    if is_outside {
-      return Refusal { path: field.path, reason: :out_of_range(stored), range: field.range }
+  for each in @fields {
+    stored = changes.get(each.path) else continue
+    if each.range.excludes(stored) or @rule.is_range_of(each.path, @at) {
+      return Refusal { path: each.path, reason: :out_of_range(stored), range: each.range }
     }
   }
 
-  blamed = subject(broken, at, fields)
-  range = fields.first_where(field => field.path == blamed)?.range else Range {}
-  Refusal { path: blamed, reason: :broken_rule(broken.text), range }
+  blamed = subject(@rule, @at, @fields)
+  range = @fields.first_where(each => each.path == blamed)?.range else Range {}
+  Refusal { path: blamed, reason: :broken_rule(@rule.text), range }
 }
 
 // The smallest part of the strip that holds every field that a rule is about, leaving out those

@@ -32,6 +32,11 @@ pub fn Limit.applies_to(self, field: Str, at: Str) -> Bool {
   path.matches(field, path.join(at, @pattern))
 }
 
+// Whether the rule is just a range for this field.
+pub fn Rule.is_range_of(self, field: Str, at: Str) -> Bool {
+  @is_one_range and @limits.any(limit => limit.applies_to(field, at))
+}
+
 // The pattern that each name stands for, apart from the names of fields.
 type Names = Map<Text, Text>
 

@@ -3,7 +3,7 @@ import type_parts { Array, Refused, Unmet }
 import ./field { Field }
 import ./path
 import ./range { Range }
-import ./refusal { Refusal }
+import ./refusal { Breach, Refusal }
 import ./rule { Rule }
 import ./setting { Setting }
 import ./value { Values, includes }
@@ -40,9 +40,9 @@ pub trait Recallable: Owned + Copy reads, builds {
   // The value that this part of a strip has after a recall. Each field takes its value from
   // `changes` if that has one, and otherwise from `live`. It's built anew and not edited, so that
   // every `where` is tested before anything changes.
-  recalled(live: Self?, at: Str, changes: Values) -> Self fails Refusal
+  recalled(live: Self?, at: Str, changes: Values) -> Self fails Refusal | Breach
     claim if succeeds { result.is_recall_of(live, at, changes) }
-    claim if fails refused { refusal.quotes(refused.reason, changes.get(refused.path)) }
+    claim if fails Refusal(refused) { refusal.quotes(refused.reason, changes.get(refused.path)) }
     claim if fails {
       every wanted: Self { not wanted.is_recall_of(live, at, changes) }
     }
@@ -144,11 +144,16 @@ every wrapper of Recallable is Recallable {
     true
   }
 
-  fn recalled(live: Self?, at: Str, changes: Values) -> Self fails Refusal {
+  fn recalled(live: Self?, at: Str, changes: Values) -> Self fails Refusal | Breach {
     Self { for part<F> => F.recalled(live.map(all => all[part]), at, changes) } catch failure {
-      fail match failure {
-        Refusal(below) => below.narrowed(at, rules)
-        Unmet(unmet) => refusal.for_rule(rules[unmet.rule], at, Self.fields(at, changes), changes)
+      match failure {
+        Refusal(below) => fail below.narrowed(at, rules)
+        Breach(below) => fail below.narrowed(at, rules)
+        Unmet(unmet) => fail Breach {
+          rule: rules[unmet.rule],
+          at,
+          fields: Self.fields(at, changes),
+        }
       }
     }
   }
@@ -207,7 +212,7 @@ every record of Recallable is Recallable {
     holds
   }
 
-  fn recalled(live: Self?, at: Str, changes: Values) -> Self fails Refusal {
+  fn recalled(live: Self?, at: Str, changes: Values) -> Self fails Refusal | Breach {
     _ = has_every_field  // Naming it has it checked, when the program is built.
 
     // If the scene brings in a record that the live strip doesn't have, such as an inserted
@@ -221,9 +226,14 @@ every record of Recallable is Recallable {
         changes,
       )
     } catch failure {
-      fail match failure {
-        Refusal(below) => below.narrowed(at, rules)
-        Unmet(unmet) => refusal.for_rule(rules[unmet.rule], at, Self.fields(at, changes), changes)
+      match failure {
+        Refusal(below) => fail below.narrowed(at, rules)
+        Breach(below) => fail below.narrowed(at, rules)
+        Unmet(unmet) => fail Breach {
+          rule: rules[unmet.rule],
+          at,
+          fields: Self.fields(at, changes),
+        }
       }
     }
 
@@ -283,7 +293,7 @@ Array<T: Recallable, n> is Recallable {
     }
   }
 
-  fn recalled(live: Self?, at: Str, changes: Values) -> Self fails Refusal {
+  fn recalled(live: Self?, at: Str, changes: Values) -> Self fails Refusal | Breach {
     _ = has_items<n>  // Naming it has it checked, when the program is built.
     if n == 0 { panic("an empty array is refused when the program is built") }
 
@@ -362,7 +372,7 @@ every variant of Recallable is Recallable {
     }
   }
 
-  fn recalled(live: Self?, at: Str, changes: Values) -> Self fails Refusal {
+  fn recalled(live: Self?, at: Str, changes: Values) -> Self fails Refusal | Breach {
     stored = changes.get(at) else return kept(live, at)
     :choice(name) = stored else fail Refusal { path: at, reason: :wrong_kind(stored) }
     for case in Self {
@@ -421,7 +431,7 @@ List<T: Recallable> is Recallable {
     }
   }
 
-  fn recalled(live: Self?, at: Str, changes: Values) -> Self fails Refusal {
+  fn recalled(live: Self?, at: Str, changes: Values) -> Self fails Refusal | Breach {
     stored = changes.get(at) else return kept(live, at)
     :count(size) = stored else fail Refusal { path: at, reason: :wrong_kind(stored) }
 
