@@ -99,3 +99,17 @@ test "a refusal shows an F32 as it was written" {
   expect scenes.recall(edit live, scenes.store(Narrow { width: 2.7 }), Scope.full()) fails refusal
     and "{refusal}" == "width: 2.7 is outside its range, 0.5 to 2.0"
 }
+
+data Tuned { width: F64 = 1.0, gain: Int = 0 } where 0.7 <= width <= 2.0 and gain <= 15
+data OldTuned { width: F64, gain: Int }
+data Shrunk { width: F32 = 0.0, gain: Int = 0 } where width <= 0.1 and gain <= 15
+
+// The F32 that's nearest to 0.7 is just below it, and the one that's nearest to 0.1 is just above.
+test "a float that has changed its size is judged as its field holds it now" {
+  var wider = Tuned {}, narrower = Shrunk {}
+  expect scenes.recall(edit wider, scenes.store(Narrow { width: 0.7 }), Scope.full()) fails refusal
+    and "{refusal}" == "width: 0.699999988079071 is outside its range, 0.7 to 2.0"
+
+  stored = scenes.store(OldTuned { width: F64(F32(0.1)), gain: 16 })
+  expect scenes.recall(edit narrower, stored, Scope.full()) fails Refusal { path: "gain", .. }
+}
