@@ -1,6 +1,6 @@
 // The range that's listed for a field, and named in its refusals, is the one that its type
 // enforces.
-import scenes { Bound, Recallable, Refusal, Scope }
+import scenes { Bound, Recallable, Refusal, Scope, Value }
 import ./console { Gain }
 
 // The last whole number that's inside a bound.
@@ -107,4 +107,31 @@ test "whatever else it breaks, the one value that's out of range is named, with 
 
     expect low <= number <= high
   }
+}
+
+// Few of these bounds are exact as floats, so each size of float meets them at a different place.
+data Wider { a: F64 = 1.0, b: F64 = 0.0, last: Int = 0 }
+  where 0.7 <= a <= 1.1 and -0.3 < b < 0.9 and last <= 0
+
+data Narrower { a: F32 = 1.0, b: F32 = 0.0, last: Int = 0 }
+  where 0.7 <= a <= 1.1 and -0.3 < b < 0.9 and last <= 0
+
+// Whether the value fits is left to the type. It has to be blamed just if it doesn't.
+fn expect_blamed_if_refused<S: Recallable>(strip: S, path: Str, value: Value) {
+  var live = strip, stored = scenes.store(strip), culprit = "last"
+  stored.values[path] = value
+  _ = scenes.recall(edit live, stored, Scope.full()) catch _ { culprit = path }
+
+  stored.values["last"] = :whole(1)
+  expect scenes.recall(edit live, stored, Scope.full()) fails refusal
+    and refusal.path == culprit
+    and refusal.reason is :out_of_range(_)
+}
+
+test "a float of either size, at or beside a bound, is blamed just if it doesn't fit" {
+  (path, end) = each(("a", F32(0.7)), ("a", 1.1), ("b", -0.3), ("b", 0.9))
+  number = F32.from_bits(u32(Int(end.bits()) + each(-1, 0, 1)))
+  value = each(Value.real32(number), :real(F64(number)))
+  expect_blamed_if_refused(Wider {}, path, value)
+  expect_blamed_if_refused(Narrower {}, path, value)
 }
