@@ -61,7 +61,7 @@ internal fn Range.excludes(self, stored: Value) -> Bool {
 
 type Side = low | high
 
-// Each kind is compared as its field would compare it. As an F64, the F32 0.1 is more than 0.1.
+// Each kind is compared as a field of that kind would. As an F64, the F32 0.1 is more than 0.1.
 fn Bound.admits(self, stored: Value, side: Side) -> Bool {
   match stored {
     :whole(number) if @whole() is some(end) => @is_inside(number, end, side)

@@ -20,7 +20,7 @@ Refusal is Shown {
   fn text(self) -> Text {
     subject = if @path.is_empty() { "the strip" } else { @path }
     problem = match @reason {
-      :out_of_range(stored) => return "{subject}: {stored} is outside its range, {@range}"
+      :out_of_range(stored) => return "{subject}: {@shown(stored)} is outside its range, {@range}"
       :inexact(stored) => "{stored} can't be held exactly"
       :wrong_kind(stored) => "{stored} is the wrong kind of value"
       :unknown_choice(name) => "there's no choice called {name}"
@@ -31,6 +31,11 @@ Refusal is Shown {
     aside = if @range == Range {} { "" } else { " (its range is {@range})" }
     "{subject}: {problem}{aside}"
   }
+}
+
+// An F32 that's only out of range as an F64 needs all of its digits, or it would look to be inside.
+fn Refusal.shown(self, stored: Value) -> Value {
+  if stored is :real32(number) and not @range.excludes(stored) { :real(number) } else { stored }
 }
 
 // Whether a reason tells the truth about what's stored at its refusal's path.
@@ -60,7 +65,7 @@ pub fn Breach.refusal(self, changes: Values) -> Refusal {
 
   for each in @fields {
     stored = changes.get(each.path) else continue
-    if each.range.excludes(stored) or @rule.is_range_of(each.path, @at) {
+    if each.excludes(stored) or @rule.is_range_of(each.path, @at) {
       return Refusal { path: each.path, reason: :out_of_range(stored), range: each.range }
     }
   }

@@ -7,6 +7,7 @@ import ./value { Value }
 pub trait Setting: Owned + Copy {
   kind() -> Kind
   range() -> Range { Range {} }
+  is_f32() -> Bool { false }
 
   value(self) -> Value
 
@@ -75,6 +76,7 @@ F64 is Setting {
 
 F32 is Setting {
   fn kind() -> Kind { :real }
+  fn is_f32() -> Bool { true }
   fn value(self) -> Value { :real32(self) }
 
   spec fn holds(self, stored: Value) -> Bool {

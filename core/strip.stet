@@ -75,7 +75,7 @@ pub spec fn adds_only_fields<T: Recallable>(before: Values, after: Values, at: S
 
 every Setting is Recallable {
   fn fields(at: Str, _changes: Values) -> List<Field> {
-    [Field { path: at, kind: Self.kind(), range: Self.range() }]
+    [Field { path: at, kind: Self.kind(), range: Self.range(), is_f32: Self.is_f32() }]
   }
 
   spec fn has_field(at: Str, wanted: Str) -> Bool { wanted == at }
