@@ -84,3 +84,11 @@ data Either { low: u8, high: u8 } where low <= 5 and high <= 9 or low == high
 test "a comparison that doesn't have to hold isn't a range" {
   expect ranges<Either>() == ["0 to 255", "0 to 255"]
 }
+
+data Titled { gain: i8, name: Text } where -15 <= gain <= 15 and name != ""
+data Rows { rows: [[i8; 1]; 2] } where rows[1].all(g => -15 <= g <= 15)
+
+test "a range is listed beside a condition on text, and for the items of one row" {
+  expect ranges<Titled>() == ["-15 to 15", "unlimited"]
+  expect ranges<Rows>() == ["-128 to 127", "-15 to 15"]
+}
