@@ -43,7 +43,38 @@ test "a rule that allows more than it seems to gives no range" {
     "a <= 0x5e-3",
     "a is 1..=5 | 9",
     "name != \"x and a <= 5 and y\"",
+    `name != "{f("x and a <= 5 and y")}"`,
+    "name != ``x ` and a <= 5 and ` y``",
+    "name != \"\"\"\n  \" and a <= 5 and \"\n  \"\"\"",
   )
 
   expect limits(source) == ""
+}
+
+test "a range is read whatever it's joined to, and however it's laid out" {
+  (range, expected) = each(
+    ("a <= 5", "a at most 5"),
+    ("rows[1].a is 1..=5", "rows.1.a at least 1, rows.1.a at most 5"),
+    ("every g in rows[1].gains \{\n  g <= 5\n}", "rows.1.gains.* at most 5"),
+    ("gains.all(\n  g => g <= 5,\n)", "gains.* at most 5"),
+    ("eq.gains\n  .all(g => \{ g <= 5 })", "eq.gains.* at most 5"),
+    ("rows[1].all(g => g <= 5)", "rows.1.* at most 5"),
+    ("rows[1].gains.all(g => g <= 5)", "rows.1.gains.* at most 5"),
+  )
+
+  other = each(
+    "is_on",
+    "(b or c)",
+    "gains.any(g => g <= 9)",
+    `name != ""`,
+    `name != "x or (b <= 9"`,
+    `name != "\" and b <= 9 and \\"`,
+    `name != "it's é \{ \u{41}"`,
+    `not name.has('"')`,
+    `not name.has('\'')`,
+    `not name.has('{')`,
+    "name != `\" and b <= 9 and \\`",
+  )
+
+  expect limits(each("{range} and {other}", "{other}\n  and {range}")) == expected
 }
