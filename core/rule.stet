@@ -42,14 +42,11 @@ type Names = Map<Text, Text>
 
 fn read_source(source: Str) -> Rule {
   var rule = Rule { text: source }
-  words = tokens.of(source)
   names: Names = Map.of_pairs([("it", ""), ("self", "")])
-
-  // What's between quotes could be taken for code.
-  if source.bytes.any(byte => byte is '"' | '\'' | '`') {
-    rule.mention(words, names)
+  if tokens.without_literals(source) is some(code) {
+    rule.add_all(tokens.of(code), names)
   } else {
-    rule.add_all(words, names)
+    rule.mention(tokens.of(source), names)
   }
 
   rule
@@ -70,15 +67,24 @@ fn Rule.add(edit self, words: [Text], names: Names) {
   opening = tokens.outermost(words).last() else return
   if words[opening..] is not ["(" | "\{", _, ..] { return @add_comparisons(words, names) }
 
-  inside = words[opening + 1..words.size - 1]
+  closing = words.size - if words is [.., ",", _] { 2 } else { 1 }
+  inside = words[opening + 1..closing]
   match (words[..opening], inside) {
     ([], _) => @add_all(inside, names)
     (["every", item, "in", ..], _) => @add_each(item, words[3..opening], inside, names)
     (["every", _, ",", item, "in", ..], _) => @add_each(item, words[5..opening], inside, names)
-    ([call], [item, "=>", ..]) if call.strip_suffix(".all") is some(items) =>
-      @add_each(item, [Text(items)], inside[2..], names)
+    (call, [item, "=>", ..]) if receiver_of_all(call) is some(items) =>
+      @add_each(item, items, inside[2..], names)
     else => @mention(words, names)
   }
+}
+
+// What comes before `.all`, if that's how these end.
+fn receiver_of_all(words: [Text]) -> List<Text>? {
+  if words is [.., ".", "all"] { return copy words[..words.size - 2] }
+
+  name = try words.last()?.strip_suffix(".all")
+  words[..words.size - 1] + [Text(name)]
 }
 
 // Adds a condition on each item of an array or a List.

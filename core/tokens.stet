@@ -36,6 +36,40 @@ fn continues(token: Str, byte: u8, next: u8) -> Bool {
 
 fn is_word_byte(byte: u8) -> Bool { byte.is_letter() or byte.is_digit() or byte == '_' }
 
+// The source with `""` in place of each text or character, so that nothing in one is taken for
+// code. It's none if one has an interpolation, several lines or several backticks around it.
+pub fn without_literals(source: Str) -> Text? {
+  var code = List<u8>(), end = 0
+  for at, byte in source.bytes {
+    if at < end { continue }
+    if byte is '"' | '\'' | '`' {
+      end = at + try literal_size(source.bytes[at..], byte)
+      code.extend(`""`)
+    } else {
+      code.push(byte)
+    }
+  }
+
+  code.into_text()
+}
+
+// The size of the literal that the source starts with, including its quotes.
+fn literal_size(source: [u8], quote: u8) -> Int? {
+  if source.starts_with(`"""`) or source.starts_with("``") { return none }
+
+  var next = 1
+  for at, byte in source {
+    if at < next { continue }
+    if byte == quote { return at + 1 }
+    if byte == '\n' or byte == '{' and quote == '"' { return none }
+    if byte == '\\' and quote != '`' {
+      next = at + if source.get(at + 1) == 'u' { 3 } else { 2 }
+    }
+  }
+
+  none
+}
+
 // The positions of the tokens that are outside all brackets. An opening bracket can be one.
 pub fn outermost(tokens: [Text]) -> List<Size> {
   var found = List<Size>(), depth = 0
