@@ -47,3 +47,10 @@ test "a scope can be made from derived paths" {
   chosen = scenes.paths<Strip>().filter(path => path != "preamp.gain")
   expect covered(Scope<Strip>.of(chosen)) == chosen
 }
+
+data Mono { gain: Int }
+type Channel = mono(Mono) | stereo(Mono, Mono)
+
+test "the empty path names nothing, even if the strip is itself one field" {
+  expect Scope<Channel>.of([""]) fails UnknownPath { path: "" }
+}
