@@ -54,3 +54,26 @@ type Channel = mono(Mono) | stereo(Mono, Mono)
 test "the empty path names nothing, even if the strip is itself one field" {
   expect Scope<Channel>.of([""]) fails UnknownPath { path: "" }
 }
+
+// A scope that covered only a part of a field would recall that part, and not say so.
+fn expect_whole_fields<S: Recallable>(saved: S) {
+  keys = scenes.store(saved).values.keys()
+  for chosen in keys + scenes.parent_paths<S>() + [""] {
+    scope = Scope<S>.of([chosen]) catch _ { continue }
+    for field in covered(scope) {
+      for key in keys {
+        if field.is_empty() or key.starts_with("{field}.") { expect scope.covers(key) }
+      }
+    }
+  }
+}
+
+data Bus { channel: Channel, gains: List<Int>, trim: Mono? }
+
+test "a scope covers all that its fields hold, whatever the strip's shape" (bus: Bus) {
+  expect_whole_fields(bus)
+  expect_whole_fields([bus, bus])
+  expect_whole_fields(bus.channel)
+  expect_whole_fields(bus.gains)
+  expect_whole_fields(bus.trim)
+}
