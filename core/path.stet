@@ -55,6 +55,7 @@ pub fn is_within(path: Str, parent: Str) -> Bool {
 
 pub fn is_below_any(path: Str, others: Set<Text>) -> Bool {
   if others.is_empty() { return false }
+  if others.has("") { return not path.is_empty() }
 
   for at, byte in path.bytes {
     if byte == '.' and others.has(path[..at]) { return true }

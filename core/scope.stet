@@ -23,7 +23,7 @@ pub fn Scope.full() -> Scope<S> {
 // parent's. They may overlap, and be in any order.
 pub fn Scope.of(paths: [Str]) -> Scope<S> fails UnknownPath {
   claim succeeds == every chosen in paths {
-    any field: Text { S.has_field("", field) and path.is_within(field, chosen) }
+    chosen != "" and any field: Text { S.has_field("", field) and path.is_within(field, chosen) }
   }
 
   claim if succeeds {
@@ -34,7 +34,8 @@ pub fn Scope.of(paths: [Str]) -> Scope<S> fails UnknownPath {
 
   fields = S.fields("", Map())
   for chosen in paths {
-    if not fields.any(field => path.is_within(field.path, chosen)) {
+    // A strip that's a variant or a List has the empty path, but what it holds isn't within that.
+    if chosen.is_empty() or not fields.any(field => path.is_within(field.path, chosen)) {
       fail UnknownPath { path: chosen }
     }
   }

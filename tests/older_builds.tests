@@ -75,6 +75,12 @@ test "the items of an array that has become a List are reported as left out" {
   expect report.not_in_scene.join(" ") == unset
 }
 
+test "they're reported as left out if the List is the whole strip too" {
+  var live: List<u8> = [7]
+  expect scenes.recall(edit live, scenes.store([u8(1)]), Scope.full())
+    == Recalled { not_in_scene: ["", "0"], not_in_strip: ["0"] }
+}
+
 test "a List that has become an array gives it the items that they share" {
   var live = FixedSends { sends: [7, 8] }
   expect scenes.recall(edit live, scenes.store(AnySends { sends: [1] }), Scope.full())
