@@ -65,3 +65,8 @@ refused "A strip can't hold an empty array." 'data Strip { sends: List<[Bool; 0]
 
 refused 'A strip can hold numbers,' 'data Strip { sends: Map<Int, Int> = Map() }'
 refused 'A strip can hold numbers,' 'data Strip { groups: Set<Int> = Set() }'
+
+# Nothing would be stored for its items, so a damaged count couldn't be told from a true one.
+no_fields="A strip can't hold a List whose items have no fields."
+refused "$no_fields" 'data Blank {}
+data Strip { marks: List<Blank> = [] }'
