@@ -70,3 +70,13 @@ refused 'A strip can hold numbers,' 'data Strip { groups: Set<Int> = Set() }'
 no_fields="A strip can't hold a List whose items have no fields."
 refused "$no_fields" 'data Blank {}
 data Strip { marks: List<Blank> = [] }'
+
+for item in '[Blank; 2]' '(Blank, Blank)' 'Box<Blank>' 'Holder' 'List<Holder>'; do
+  refused "$no_fields" "data Blank {}
+data Holder { blank: Blank }
+data Strip { marks: List<$item>? = none }"
+done
+
+accepted 'data Blank {}
+data Node { blank: Blank, below: List<Node> }
+data Strip { blank: Blank = Blank {}, marks: List<Blank?> = [], nodes: List<Node> = [] }'

@@ -1,5 +1,5 @@
 // Fields whose contents vary: optionals, variants that hold values, and lists.
-import scenes { Recalled, Refusal, Scope }
+import scenes { Recallable, Recalled, Refusal, Scope }
 import ./console { Gain }
 
 pub data Gate { threshold: Gain = 0, hold: u8 = 50 }
@@ -77,4 +77,26 @@ test "a damaged count doesn't fill a list with defaults" {
     reason: :missing,
     ..,
   }
+}
+
+data Holder<T> { items: List<T> }
+
+fn expect_huge_count_is_refused<T: Recallable>(item: T) {
+  var live = Holder<T> { items: [item] }, stored = scenes.store(live)
+  stored.values["items"] = :count(1 << 50)
+  expect scenes.recall(edit live, stored, Scope.full()) fails Refusal { path, reason: :missing, .. }
+    and path.starts_with("items.1")
+}
+
+data Blank {}
+data Sparse { blank: Blank = Blank {}, gate: Gate = Gate {} }
+
+test "a damaged count stops at the first item that isn't stored, whatever its shape" (rack: Rack) {
+  expect_huge_count_is_refused(rack)
+  expect_huge_count_is_refused(rack.insert)
+  expect_huge_count_is_refused(rack.trim)
+  expect_huge_count_is_refused(rack.gates)
+  expect_huge_count_is_refused([Sparse {}; 2])
+  expect_huge_count_is_refused((Blank {}, true))
+  expect_huge_count_is_refused(Box.of(Sparse {}))
 }
