@@ -22,6 +22,9 @@ pub trait Recallable: Owned + Copy reads, builds {
   // Whether this type, at a path, has a field whose path is `wanted`.
   spec has_field(at: Str, wanted: Str) -> Bool
 
+  // Whether it has no fields at all. It's much quicker than listing them.
+  is_blank() -> Bool { false }
+
   // Adds the value of each field at or below a path. Whatever is added later, recalling them gives
   // this value back.
   store(self, at: Str, edit values: Values)
@@ -131,6 +134,14 @@ every wrapper of Recallable is Recallable {
     false
   }
 
+  fn is_blank() -> Bool {
+    for _part<F> in Self {
+      if not F.is_blank() { return false }
+    }
+
+    true
+  }
+
   fn store(self, at: Str, edit values: Values) {
     for part in Self { self[part].store(at, edit values) }
   }
@@ -188,6 +199,14 @@ every record of Recallable is Recallable {
     }
 
     false
+  }
+
+  fn is_blank() -> Bool {
+    for _part<F> in Self {
+      if not F.is_blank() { return false }
+    }
+
+    true
   }
 
   fn store(self, at: Str, edit values: Values) {
@@ -267,6 +286,8 @@ Array<T: Recallable, n> is Recallable {
   spec fn has_field(at: Str, wanted: Str) -> Bool {
     any index in 0..n { T.has_field(path.item_of(at, index), wanted) }
   }
+
+  fn is_blank() -> Bool { n == 0 or T.is_blank() }
 
   fn store(self, at: Str, edit values: Values) {
     spec before = values
@@ -432,6 +453,7 @@ List<T: Recallable> is Recallable {
   }
 
   fn recalled(live: Self?, at: Str, changes: Values) -> Self fails Refusal | Breach {
+    _ = has_fields<T>  // Naming it has it checked, when the program is built.
     stored = changes.get(at) else return kept(live, at)
     :count(size) = stored else fail Refusal { path: at, reason: :wrong_kind(stored) }
 
@@ -470,6 +492,19 @@ const has_items<n>: Bool = require_items(n)
 fn require_items(size: Int) -> Bool fails Refused {
   if size == 0 {
     fail Refused { message: "A strip can't hold an empty array. Leave that field out." }
+  }
+
+  true
+}
+
+const has_fields<T: Recallable>: Bool = require_fields(T.is_blank())
+
+// A damaged count is noticed when an item has no stored value, so each item has to have one.
+fn require_fields(is_blank: Bool) -> Bool fails Refused {
+  if is_blank {
+    fail Refused {
+      message: "A strip can't hold a List whose items have no fields. Hold their number instead.",
+    }
   }
 
   true

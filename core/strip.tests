@@ -8,3 +8,8 @@ test "an empty array is refused" {
   expect require_items(1)
   expect require_items(0) fails Refused { .. }
 }
+
+test "a List whose items have no fields is refused" {
+  expect require_fields(false)
+  expect require_fields(true) fails Refused { .. }
+}

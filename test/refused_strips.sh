@@ -61,7 +61,7 @@ done
 
 accepted 'data Strip { sends: [Bool; 1] = [false] }'
 refused "A strip can't hold an empty array." 'data Strip { sends: [Bool; 0] = [] }'
-refused "A strip can't hold an empty array." 'data Strip { sends: List<[Bool; 0]> = [] }'
+refused "A strip can't hold an empty array." 'data Strip { sends: List<(Int, [Bool; 0])> = [] }'
 
 refused 'A strip can hold numbers,' 'data Strip { sends: Map<Int, Int> = Map() }'
 refused 'A strip can hold numbers,' 'data Strip { groups: Set<Int> = Set() }'
@@ -71,7 +71,7 @@ no_fields="A strip can't hold a List whose items have no fields."
 refused "$no_fields" 'data Blank {}
 data Strip { marks: List<Blank> = [] }'
 
-for item in '[Blank; 2]' '(Blank, Blank)' 'Box<Blank>' 'Holder' 'List<Holder>'; do
+for item in '[Bool; 0]' '[Blank; 2]' '(Blank, Blank)' 'Box<Blank>' 'Holder' 'List<Holder>'; do
   refused "$no_fields" "data Blank {}
 data Holder { blank: Blank }
 data Strip { marks: List<$item>? = none }"
