@@ -1,6 +1,6 @@
 // A recall's time has to grow with a List's length, and not with its square. At this length, the
 // square is well over a test's limit.
-import scenes { Recalled, Scope }
+import scenes { Recallable, Recalled, Scope }
 
 const length = 150_000
 
@@ -12,4 +12,33 @@ test "a long List of records is recalled into an empty one" {
   var live = Lane<Point> {}
   expect scenes.recall(edit live, scenes.store(saved), Scope.full()) == Recalled {}
   expect live == saved
+}
+
+data OldPoint { position: Int = 0 }
+type Event = rest | point(Point)
+
+fn expect_recalled<Old: Recallable, New: Recallable + Equal>(saved: Old, expected: New) {
+  var live = Lane<New> {}
+  stored = scenes.store(Lane<Old> { points: List.filled(length, saved) })
+  _ = scenes.recall(edit live, stored, Scope.of(["points"]))
+  expect live.points == List.filled(length, expected)
+}
+
+test "so is one of variants" {
+  expect_recalled(Event.point(Point {}), Event.point(Point {}))
+}
+
+test "so is one of Lists" { expect_recalled([Point {}].list(), [Point {}].list()) }
+
+test "so is one whose fields have all been renamed" { expect_recalled(OldPoint {}, Point {}) }
+
+type Quiet = Lane<Point> where it.points.all(point => point.level <= 0)
+data Desk { lane: Quiet = Lane {} }
+
+test "a long List is as quick to refuse" {
+  var live = Desk {}
+  var stored = scenes.store(Desk { lane: Lane { points: List.filled(length, Point {}) } })
+  last = "lane.points.{length - 1}.level"
+  stored.values[last] = :whole(1)
+  expect scenes.recall(edit live, stored, Scope.full()) fails refusal and refusal.path == last
 }
