@@ -6,6 +6,7 @@ must be proved
 
 import bytes { Bytes }
 import json { Json }
+import ./core/changes { Changes }
 import ./core/field
 import ./core/path
 import ./core/range
@@ -117,12 +118,12 @@ pub fn recall<S: Recallable>(edit live: S, stored: StoredStrip, scope: Scope<S>)
     }
   }
 
-  changes = stored.in_scope(scope)
+  changes = Changes(stored.in_scope(scope))
   live = S.recalled(copy live, "", changes) catch refusal.Breach(breach) {
-    fail breach.refusal(changes)
+    fail breach.refusal(changes.values)
   }
 
-  mismatches(changes, store(live).in_scope(scope))
+  mismatches(changes.values, store(live).in_scope(scope))
 }
 
 // Compares the values that a recall was given with those that the strip has after it.

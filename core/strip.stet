@@ -1,5 +1,6 @@
 // Goes through a strip's type by its parts. Each shape of type has a block here.
 import type_parts { Array, Refused, Unmet }
+import ./changes { Changes }
 import ./field { Field }
 import ./path
 import ./range { Range }
@@ -43,15 +44,17 @@ pub trait Recallable: Owned + Copy reads, builds {
   // The value that this part of a strip has after a recall. Each field takes its value from
   // `changes` if that has one, and otherwise from `live`. It's built anew and not edited, so that
   // every `where` is tested before anything changes.
-  recalled(live: Self?, at: Str, changes: Values) -> Self fails Refusal | Breach
-    claim if succeeds { result.is_recall_of(live, at, changes) }
-    claim if fails Refusal(refused) { refusal.quotes(refused.reason, changes.get(refused.path)) }
+  recalled(live: Self?, at: Str, changes: Changes) -> Self fails Refusal | Breach
+    claim if succeeds { result.is_recall_of(live, at, changes.values) }
+    claim if fails Refusal(refused) {
+      refusal.quotes(refused.reason, changes.values.get(refused.path))
+    }
     claim if fails {
-      every wanted: Self { not wanted.is_recall_of(live, at, changes) }
+      every wanted: Self { not wanted.is_recall_of(live, at, changes.values) }
     }
     claim if succeeds {
       every wanted: Self {
-        if wanted.is_recall_of(live, at, changes) { identical(result, wanted) }
+        if wanted.is_recall_of(live, at, changes.values) { identical(result, wanted) }
       }
     }
 
@@ -90,8 +93,8 @@ every Setting is Recallable {
     @holds(stored)
   }
 
-  fn recalled(live: Self?, at: Str, changes: Values) -> Self fails Refusal {
-    stored = changes.get(at) else return kept(live, at, Self.range())
+  fn recalled(live: Self?, at: Str, changes: Changes) -> Self fails Refusal {
+    stored = changes.values.get(at) else return kept(live, at, Self.range())
     Self.from_value(stored) catch reason { fail Refusal { path: at, reason, range: Self.range() } }
   }
 }
@@ -108,8 +111,8 @@ every Decimal is Recallable {
     stored is :decimal(digits) and Self.read(digits) == self
   }
 
-  fn recalled(live: Self?, at: Str, changes: Values) -> Self fails Refusal {
-    stored = changes.get(at) else return kept(live, at)
+  fn recalled(live: Self?, at: Str, changes: Changes) -> Self fails Refusal {
+    stored = changes.values.get(at) else return kept(live, at)
     :decimal(digits) = stored else fail Refusal { path: at, reason: :wrong_kind(stored) }
     Self.read(digits) else fail Refusal { path: at, reason: :inexact(stored) }
   }
@@ -155,7 +158,7 @@ every wrapper of Recallable is Recallable {
     true
   }
 
-  fn recalled(live: Self?, at: Str, changes: Values) -> Self fails Refusal | Breach {
+  fn recalled(live: Self?, at: Str, changes: Changes) -> Self fails Refusal | Breach {
     Self { for part<F> => F.recalled(live.map(all => all[part]), at, changes) } catch failure {
       match failure {
         Refusal(below) => fail below.narrowed(at, rules)
@@ -163,7 +166,7 @@ every wrapper of Recallable is Recallable {
         Unmet(unmet) => fail Breach {
           rule: rules[unmet.rule],
           at,
-          fields: Self.fields(at, changes),
+          fields: Self.fields(at, changes.values),
         }
       }
     }
@@ -231,12 +234,12 @@ every record of Recallable is Recallable {
     holds
   }
 
-  fn recalled(live: Self?, at: Str, changes: Values) -> Self fails Refusal | Breach {
+  fn recalled(live: Self?, at: Str, changes: Changes) -> Self fails Refusal | Breach {
     _ = has_every_field  // Naming it has it checked, when the program is built.
 
     // If the scene brings in a record that the live strip doesn't have, such as an inserted
     // effect, the settings that it lacks start at their defaults.
-    is_new = live is none and value.has_any_within(changes, at)
+    is_new = live is none and changes.has_any_within(at)
 
     built = Self {
       for part<F> => F.recalled(
@@ -251,14 +254,14 @@ every record of Recallable is Recallable {
         Unmet(unmet) => fail Breach {
           rule: rules[unmet.rule],
           at,
-          fields: Self.fields(at, changes),
+          fields: Self.fields(at, changes.values),
         }
       }
     }
 
     // Our own proofs pass without this step, but an importer's need it for a record of 20 fields.
     prove every wanted: Self {
-      if wanted.is_recall_of(live, at, changes) { identical(built, wanted) }
+      if wanted.is_recall_of(live, at, changes.values) { identical(built, wanted) }
     } by {
       for part in Self { prove identical(built[part], wanted[part]) }
     }
@@ -314,7 +317,7 @@ Array<T: Recallable, n> is Recallable {
     }
   }
 
-  fn recalled(live: Self?, at: Str, changes: Values) -> Self fails Refusal | Breach {
+  fn recalled(live: Self?, at: Str, changes: Changes) -> Self fails Refusal | Breach {
     _ = has_items<n>  // Naming it has it checked, when the program is built.
     if n == 0 { panic("an empty array is refused when the program is built") }
 
@@ -326,12 +329,12 @@ Array<T: Recallable, n> is Recallable {
         items[done].is_recall_of(
           if live is some(all) { all[done] } else { none },
           path.item_of(at, done),
-          changes,
+          changes.values,
         )
       }
 
       invariant every wanted: Self {
-        if wanted.is_recall_of(live, at, changes) {
+        if wanted.is_recall_of(live, at, changes.values) {
           every done in 0..index { identical(items[done], wanted[done]) }
         }
       }
@@ -393,8 +396,8 @@ every variant of Recallable is Recallable {
     }
   }
 
-  fn recalled(live: Self?, at: Str, changes: Values) -> Self fails Refusal | Breach {
-    stored = changes.get(at) else return kept(live, at)
+  fn recalled(live: Self?, at: Str, changes: Changes) -> Self fails Refusal | Breach {
+    stored = changes.values.get(at) else return kept(live, at)
     :choice(name) = stored else fail Refusal { path: at, reason: :wrong_kind(stored) }
     for case in Self {
       if case.name == name {
@@ -452,9 +455,9 @@ List<T: Recallable> is Recallable {
     }
   }
 
-  fn recalled(live: Self?, at: Str, changes: Values) -> Self fails Refusal | Breach {
+  fn recalled(live: Self?, at: Str, changes: Changes) -> Self fails Refusal | Breach {
     _ = has_fields<T>  // Naming it has it checked, when the program is built.
-    stored = changes.get(at) else return kept(live, at)
+    stored = changes.values.get(at) else return kept(live, at)
     :count(size) = stored else fail Refusal { path: at, reason: :wrong_kind(stored) }
 
     // The size may be damaged, so nothing is reserved for it.

@@ -1,7 +1,6 @@
 // Stored settings. They don't depend on the strip's type, so one build can read another's.
 import bytes { Bytes }
 import json { Json }
-import ./path
 
 pub type Value =
   | flag(Bool)
@@ -53,10 +52,4 @@ pub fn add(edit values: Values, at: Str, take value: Value) {
 
 pub spec fn mentions(values: Values, parent: Str) -> Bool {
   any at, _ in values { at == parent or at.starts_with(parent + ".") }
-}
-
-pub fn has_any_within(values: Values, parent: Str) -> Bool {
-  claim result == mentions(values, parent)
-
-  values.any((at, _) => path.is_within(at, parent))
 }
