@@ -33,7 +33,7 @@ demo/main.stet recalls several channels from a show file that an older build sav
 | Call | What it does |
 |-|-|
 | `paths<S>()`, `parent_paths<S>()` | List the fields' paths, and the paths above them, such as `eq.bands`. |
-| `fields<S>()` | Gives each field's path, kind and range. |
+| `fields<S>()` | Gives each field's path, kind and range, and whether it's an F32. |
 | `Scope<S>.of(paths)`, `Scope<S>.full()` | Make a scope. `of` fails with `UnknownPath` if a path names nothing. |
 | `store(strip)`, `store_scene(console)` | Return a `StoredStrip` or a `Scene`. Save either with `json` or `bytes`, and any build can recall it. |
 | `recall(edit live, stored, scope)` | Recalls one strip, or fails with a `Refusal`, which has a path, a reason and a range. It returns the paths in scope that only the scene has, or only the strip. |
@@ -42,16 +42,18 @@ demo/main.stet recalls several channels from a show file that an older build sav
 ## What a strip can hold
 - Integers, floats, Decimals, Durations, Bools and Text, and refined or distinct types over them.
 - Records, tuples and arrays, to any depth. Each of their fields has its own path. An array needs at least one item.
-- Variants, optionals and Lists. Each is one field, which is in scope or out of it as a whole.
+- Variants, optionals and Lists. Each is one field, which is in scope or out of it as a whole. A List's items need at least one field.
 
 A range is a `where` on the field's type, or on a type that holds it, such as any of these:
 - `where gain <= 60, 1 <= ratio <= 20`, or the same with `and`
 - `where -15 <= inner.gain <= 15`, `where bands[2].gain <= 6` or `where ratio is 1..=20`
 - `where every g in gains { -15 <= g <= 15 }` or `where bands.all(band => band.gain <= 15)`
 
-A bound can be a named constant or a sum only in a condition that compares just `it`, or one of the record's own fields, as in `type Gain = Int where -limit <= it <= limit`. Elsewhere, write the number out.
+A bound can be a named constant, or a sum of integers, only in a condition that compares just `it` or just one of the record's own fields, as in `type Gain = Int where -limit <= it <= limit`. So put a comma between such conditions, and not `and`. Elsewhere, write the number out.
 
 Any other rule is enforced too, such as `low < high`, `gain.abs() <= 15` or `inner.gain <= limit`, but it doesn't narrow the range that's listed. Its refusal quotes the rule, and names the field that it's about, or a parent if it's about several.
+
+A rule is run on stored values that may be damaged, so if it panics, the recall does. `gain.abs()` panics on the lowest Int, and `-15 <= gain <= 15` never does.
 
 The module that calls the package has to be able to name all of the strip's types, so make them `pub` if they're in another. A record with private fields opts in with `pub Strip is scenes.Recallable { may read, build }`. It can't `skip` a field, so leave meters and the like out of the scope instead.
 
@@ -73,6 +75,7 @@ These are only tested:
 - The ranges that are listed and named, and that they're the ones enforced. Most forms of range are read from the rule's source. That reading never decides whether a value fits, so a slip in it can't let a bad value in.
 - Which field a refusal blames and why, and the lists `not_in_scene` and `not_in_strip`. Recalls of damaged scenes are compared with two plain models, one of which has optionals, Lists and variants that hold values.
 - The order of `paths`, each field's kind, `parent_paths`, and saving as JSON or bytes.
-- That a strip doesn't build if it has a skipped field, an empty array, a Map or a Set (test/refused_strips.sh).
+- That a strip doesn't build if it has a skipped field, an empty array, a List whose items have no fields, a Map or a Set (test/refused_strips.sh).
+- That a damaged count is refused at once, and that a List of 150,000 records is recalled in good time.
 
 That no two stored values share a path, including those inside a variant or a List, is checked on every store and recall.
