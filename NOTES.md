@@ -5,7 +5,7 @@
 - **Is `eq.bands.2` the second band or the third?** Here it's the third. Bands and channels count from 0, as they do in the console's code.
 - **What does the full scope do with a scene that lacks some fields?** It can't make the two strips equal, so the settings that the scene lacks keep their live values.
 - **Is every limit a "declared range"?** A few, such as `inner.gain <= limit` with a named constant, can't be read from the type (README.md says which). They're enforced and their refusals quote the rule, but the range that's listed, and that the refusal gives, leaves them out. So a gain of 16 can be refused beside a range that includes it. Refusing to build such a strip would be stricter, but would break ones that work today.
-- **Should a recall survive a rule that panics?** `where gain.abs() <= 15` panics if a damaged scene holds the lowest Int. The recall panics too, and `recall_scene` doesn't reach the later channels. The alternative is to run each recall as an isolated task, and then every importer would have to allow tasks.
+- **Should a recall survive a rule that panics?** `where gain.abs() <= 15` panics if a damaged scene holds the lowest Int. The recall panics too, and `recall_scene` doesn't reach the later channels. The alternative is to run each recall as an isolated task, which would cost a task and another copy of each strip.
 
 ## Rules that must always hold
 1. Whatever I leave out of the scope stays exactly as it was.

@@ -76,6 +76,6 @@ These are only tested:
 - Which field a refusal blames and why, and the lists `not_in_scene` and `not_in_strip`. Recalls of damaged scenes are compared with two plain models, one of which has optionals, Lists and variants that hold values.
 - The order of `paths`, each field's kind, `parent_paths`, and saving as JSON or bytes.
 - That a strip doesn't build if it has a skipped field, an empty array, a List whose items have no fields, a Map or a Set (test/refused_strips.sh).
-- That a damaged count is refused at once, and that a List of 150,000 records is recalled in good time.
+- That a List with a huge, damaged count is refused at once, and that a List of 150,000 records is recalled in good time.
 
 That no two stored values share a path, including those inside a variant or a List, is checked on every store and recall.
