@@ -1,6 +1,7 @@
 // A recall's time has to grow with a List's length, and not with its square. At this length, the
 // square is well over a test's limit.
 import scenes { Recallable, Recalled, Scope }
+import tasks
 
 const length = 150_000
 
@@ -41,4 +42,17 @@ test "a long List is as quick to refuse" {
   last = "lane.points.{length - 1}.level"
   stored.values[last] = :whole(1)
   expect scenes.recall(edit live, stored, Scope.full()) fails refusal and refusal.path == last
+}
+
+test "a damaged path of a great many names is left out, and takes little memory" {
+  var stored = scenes.store(Lane { points: [Point {}] })
+  damaged = "points.0" + ".x".repeat(30_000)
+  stored.values[damaged] = :whole(1)
+
+  report = tasks.isolated(limits: tasks.Limits { memory: 16 << 20 }, () => {
+    var live = Lane<Point> {}
+    scenes.recall(edit live, stored, Scope.full())
+  })
+
+  expect report.not_in_strip == [damaged]
 }
