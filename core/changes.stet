@@ -1,25 +1,25 @@
-// The stored values that a recall is to copy, with an index of the paths above them.
-import ./path
+// The stored values that a recall is to copy, with their paths in order so that they can be
+// searched.
 import ./value { Values }
 
-pub type Changes { pub readonly values: Values, parents: Set<Text> }
-  claim every parent: Text { @parents.has(parent) == is_parent(@values, parent) }
+pub type Changes { pub readonly values: Values, paths: List<Text> }
+  claim @paths.is_sorted()
+  claim every at: Text { @paths.has(at) == @values.has(at) }
 
 pub fn Changes.new(take values: Values) -> Changes {
   claim identical(result.values, old values)
 
-  var parents = Set<Text>()
-  for at, _ in values { path.add_parents(edit parents, at) }
-  Changes { values, parents }
+  var paths = values.keys()
+  paths.sort()
+  Changes { values, paths }
 }
 
 // It's asked of each record in a List, so it mustn't go through all of the values.
 pub fn Changes.has_any_within(self, parent: Str) -> Bool {
   claim result == value.mentions(@values, parent)
 
-  @values.has(parent) or @parents.has(parent)
-}
-
-spec fn is_parent(values: Values, parent: Str) -> Bool {
-  any at, _ in values { at.starts_with(parent + ".") }
+  // The paths that start with a prefix come first among those that aren't before it.
+  prefix = parent + "."
+  first = @paths.partition_point(at => at < prefix)
+  @values.has(parent) or @paths.get(first) is some(at) and at.starts_with(prefix)
 }

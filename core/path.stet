@@ -74,16 +74,6 @@ pub fn parents(path: Str) -> List<Text> {
   found
 }
 
-pub fn add_parents(edit found: Set<Text>, path: Str) {
-  claim every parent: Text {
-    found.has(parent) == ((old found).has(parent) or path.starts_with(parent + "."))
-  }
-
-  for at, byte in path.bytes {
-    if byte == '.' and not found.has(path[..at]) { found.add(path[..at]) }
-  }
-}
-
 // The longest path that both of these are within.
 pub fn common(one: Str, other: Str) -> Text {
   if is_within(other, one) { return one }
