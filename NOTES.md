@@ -1,11 +1,7 @@
 # Notes
 
 ## Open questions
-- **Does a bad stored value refuse a recall if its field is out of scope?** SPEC.md doesn't say. It doesn't here, since it wouldn't be copied, and leaving the field out is how an engineer rescues the rest of an old scene.
-- **Is `eq.bands.2` the second band or the third?** Here it's the third. Bands and channels count from 0, as they do in the console's code.
-- **What does the full scope do with a scene that lacks some fields?** It can't make the two strips equal, so the settings that the scene lacks keep their live values.
-- **Is every limit a "declared range"?** A few, such as `inner.gain <= limit` with a named constant, can't be read from the type (README.md says which). They're enforced and their refusals quote the rule, but the range that's listed, and that the refusal gives, leaves them out. So a gain of 16 can be refused beside a range that includes it. Refusing to build such a strip would be stricter, but would break ones that work today.
-- **Should a recall survive a rule that panics?** `where gain.abs() <= 15` panics if a damaged scene holds the lowest Int. The recall panics too, and `recall_scene` doesn't reach the later channels. The alternative is to run each recall as an isolated task, which would cost a task and another copy of each strip.
+- **Does a saved negative channel also stop me from loading the rest?** Here it doesn't. The load fails and lists that safe with the unknown ones, and loading the rest leaves it out. Failing again would be stricter, but one damaged entry would then cost a show all of its safes.
 
 ## Rules that must always hold
 1. Whatever I leave out of the scope stays exactly as it was.
@@ -14,8 +10,15 @@
 4. Each path names exactly one field, and a parent's path covers every field below it and no other.
 5. Recalling with the full scope gives me back exactly the strip that I stored.
 6. A scene from an older build never disturbs a setting that it doesn't hold.
+7. A field that's safe on a channel is never changed by a recall that's given those safes, whatever the scope and whatever the scene holds.
+8. Everything else is recalled or refused exactly as if I had left the safe fields out of the scope myself.
 
 ## Other rules
+- A bad stored value doesn't refuse a recall if its field is out of scope. Leaving the field out is how an engineer rescues the rest of an old scene.
+- Bands and channels count from 0, so `eq.bands.2` is the third band.
+- If a scene lacks some fields, they keep their live values, even with the full scope.
+- A limit that can't be read from the type, such as `inner.gain <= limit` with a named constant, is enforced, and its refusal quotes the rule. The range that's listed, and that the refusal gives, leaves it out. So a gain of 16 can be refused beside a range that includes it.
+- If a strip's rule panics, as `where gain.abs() <= 15` does on the lowest Int, the recall panics too, and doesn't reach the later channels.
 - A stored value whose path this build doesn't have is left out, and doesn't refuse the recall. So a renamed field counts as one that was removed and one that's new.
 - If the scene has no value for a variant or a List itself, it's kept whole, and anything stored below its path is reported as left out. So an array that has become a List isn't recalled.
 - A stored value of another kind refuses the recall, even a whole number for a float, since its unit may have changed too. A field may change between sizes of integer, sizes of float or numbers of decimal places, and then takes any stored value that it can hold exactly.
@@ -28,3 +31,21 @@
 - If several values are bad, the refusal names just one. It gives that field's range whatever the reason, even if the value is missing.
 - The empty path names nothing, and a scope with no paths recalls nothing. A strip that's itself a variant, an optional or a List has only that path, so it's recalled with the full scope.
 - Choosing a channel that the console lacks fails the whole call before anything changes. A chosen channel that the scene lacks is left alone. Choosing one twice is the same as once.
+
+### Patterns
+- In a scope or a safe, `*` stands for one whole name or index. A pattern means what listing the field paths and parent paths that it fits would mean, and is refused as unknown if there are none.
+- So a pattern never picks out part of a variant, an optional or a List. Nor does it fit a path that only an older scene has: `eq` covers a stored `eq.pad`, but `eq.*` doesn't.
+
+### Safes
+- A safe is a path or a pattern, on one channel or on every channel, or else the whole of one channel. A parent's path covers all that's below it.
+- Safes are listed in the order that they were set. Setting one twice is the same as once. Clearing takes away only the safe that was set in those same terms, and says whether there was one.
+- A negative channel is refused, whether I set, clear, ask or recall. A safe on a channel that the console lacks is kept, and does nothing.
+- What a safe covers is treated as out of scope. A bad stored value there refuses nothing, no rule is run on it, and nothing there is reported as missing from the scene or the strip. A safe can still get a strip refused, by a rule about several fields.
+- A recalled channel's report lists the fields that were held back, in the strip's order. They're in scope and safe, and the scene would have changed them or has a bad value for them. A variant, an optional or a List is listed by its own path.
+- A field isn't held back if the scene has its live value in another form, such as an F32 for an F64, or 1.50 for 1.5. A NaN is the same as any other, but -0.0 isn't the same as 0.0.
+- A chosen channel that's wholly safe counts as recalled, if the scene has it.
+- With 128 channels of 290 fields and ten safes on each, a full recall takes at most about three times as long as with none.
+
+### Saving safes and scopes
+- They're saved apart from any scene, and as they were written, so a parent, a pattern, a whole channel or the full scope also covers the fields that a later build adds. Storing a scene still stores the safe fields.
+- A load fails if any path or pattern is unknown to this build, or any channel is negative. It lists them all, each safe with its channel. I can then ask on purpose to load the rest, which may be nothing.
