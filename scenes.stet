@@ -9,6 +9,7 @@ import json { Json }
 import ./core/changes { Changes }
 import ./core/field
 import ./core/path
+import ./core/pattern
 import ./core/range
 import ./core/refusal
 import ./core/scope
@@ -226,7 +227,9 @@ fn StoredStrip.in_scope<S: Recallable>(self, scope: Scope<S>) -> Map<Text, Value
     identical(result.get(at), if scope.covers(at) { @values.get(at) } else { none })
   }
 
+  // Asking `covers` would work out each pattern again for each value.
+  listed = scope.paths.flat_map(chosen => pattern.listing<S>(chosen))
   var changes = copy @values
-  changes.retain((at, _) => scope.covers(at))
+  changes.retain((at, _) => scope.is_full or listed.any(parent => path.is_within(at, parent)))
   changes
 }

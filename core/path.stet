@@ -66,6 +66,8 @@ pub fn is_below_any(path: Str, others: Set<Text>) -> Bool {
 
 // The paths above one, from the top down, leaving out the strip's own.
 pub fn parents(path: Str) -> List<Text> {
+  claim every parent: Text { result.has(parent) == path.starts_with(parent + ".") }
+
   var found = List<Text>()
   for at, byte in path.bytes {
     if byte == '.' { found.push(path[..at]) }

@@ -1,8 +1,10 @@
 // Which fields of a strip a recall may change.
-import ./path
+import ./pattern
 import ./strip { Recallable }
 
-// A scope for strips of type S. Its paths have been checked against that type.
+// A scope for strips of type S. Its paths and patterns are as they were written, and have been
+// checked against that type. Importers can take it apart, so another field would break their
+// builds.
 pub type Scope<S: Recallable> { pub readonly is_full: Bool, pub readonly paths: List<Text> }
 
 // A misspelled path is refused, since it would otherwise recall nothing and say nothing.
@@ -19,30 +21,24 @@ pub fn Scope.full() -> Scope<S> {
   Scope { is_full: true, paths: [] }
 }
 
-// The scope that covers these paths and everything below them. Each is a field's path, or a
-// parent's. They may overlap, and be in any order.
+// The scope that covers these paths and everything below them. Each is a field's path, a parent's,
+// or a pattern such as "sends.*.level". They may overlap, and be in any order.
 pub fn Scope.of(paths: [Str]) -> Scope<S> fails UnknownPath {
-  claim succeeds == every chosen in paths {
-    chosen != "" and any field: Text { S.has_field("", field) and path.is_within(field, chosen) }
-  }
+  claim succeeds == every chosen in paths { pattern.names_something<S>(chosen) }
 
   claim if succeeds {
     every field: Text {
-      result.covers(field) == any chosen in paths { path.is_within(field, chosen) }
+      result.covers(field) == any chosen in paths { pattern.reaches<S>(chosen, field) }
     }
   }
 
-  fields = S.fields("", Map())
   for chosen in paths {
-    // A strip that's a variant or a List has the empty path, but what it holds isn't within that.
-    if chosen.is_empty() or not fields.any(field => path.is_within(field.path, chosen)) {
-      fail UnknownPath { path: chosen }
-    }
+    if not pattern.is_known<S>(chosen) { fail UnknownPath { path: chosen } }
   }
 
   Scope { is_full: false, paths: paths.map(chosen => Text(chosen)) }
 }
 
 pub fn Scope.covers(self, field: Str) -> Bool {
-  @is_full or @paths.any(chosen => path.is_within(field, chosen))
+  @is_full or @paths.any(chosen => pattern.covers<S>(chosen, field))
 }

@@ -1,0 +1,84 @@
+import scenes { Outcome, Recalled, Scope, UnknownPath }
+import ./show { Insert, Strip, before, saved, sends }
+
+fn recalled(chosen: Str) -> Strip {
+  var live = before()
+  expect scenes.recall(edit live, scenes.store(saved()), Scope.of([chosen])) == Recalled {}
+  live
+}
+
+test "a pattern recalls every send's level" {
+  expect recalled("sends.*.level") == Strip { ..before(), sends: sends([-10, -20, 0], false) }
+}
+
+test "a star stands for just one name" {
+  var expected = before()
+  expected.eq.on = false
+  expect recalled("*.on") == expected
+}
+
+test "a pattern may fit a parent, but never an item of a List" {
+  var expected = before()
+  expected.sends[0] = saved().sends[0]
+  expect recalled("*.0") == expected
+}
+
+test "a star alone covers every field, with all that it holds" { expect recalled("*") == saved() }
+
+pub const unknown: List<Text> = [
+  "groups.*", "insert.*", "se*", "sends.*.gain", "insert.*.time", "*.delay", "fader.*", "*.", ".*",
+  "**", "*s", "*.*.*.*", "sends.*.", "sends..*", "*.00", "*.3", "", "groups.0",
+]
+
+test "a pattern that fits nothing is refused" {
+  wrong = each(unknown)
+  expect Scope<Strip>.of(["fader", wrong]) fails UnknownPath { path } and path == wrong
+}
+
+test "a star doesn't fit a strip that's itself one field" {
+  expect Scope<Insert>.of(["*"]) fails UnknownPath { path: "*" }
+  expect Scope<List<Int>>.of(["*"]) fails UnknownPath { path: "*" }
+}
+
+test "a pattern doesn't fit a path that only the scene has" {
+  var live = before(), stored = scenes.store(saved())
+  for extra in ["pad", "eq.pad", "sends.0.pan", "sends.3.level"] {
+    stored.values[extra] = :whole(1)
+  }
+
+  expect scenes.recall(edit live, stored, Scope.of(["eq.*", "sends.*.level"])) == Recalled {}
+  expect scenes.recall(edit live, stored, Scope.of(["sends.*"])).not_in_strip == ["sends.0.pan"]
+  expect scenes.recall(edit live, stored, Scope.of(["*"])).not_in_strip
+    == ["eq.pad", "sends.0.pan", "sends.3.level"]
+}
+
+// Each way of writing a path with some of its names as stars.
+pub fn spellings(path: Str) -> List<Text> {
+  (first, rest) = path.cut('.')
+  endings = spellings(rest else return [first, "*"])
+  endings.flat_map(ending => ["{first}.{ending}", "*.{ending}"])
+}
+
+test "each pattern means what listing the paths that it fits would" {
+  named = scenes.paths<Strip>() + scenes.parent_paths<Strip>()
+  keys = named + scenes.store(saved()).values.keys() + ["pad", "eq.pad", "sends.3.on", "fader.0"]
+  for pattern in keys.flat_map(key => spellings(key)) {
+    fitted = named.filter(path => spellings(path).has(pattern))
+    if fitted.is_empty() {
+      expect Scope<Strip>.of([pattern]) fails UnknownPath { .. }
+      continue
+    }
+
+    scope = Scope<Strip>.of([pattern])
+    listed = Scope<Strip>.of(fitted)
+    expect keys.all(key => scope.covers(key) == listed.covers(key))
+
+    expect outcome(scope) == outcome(listed)
+  }
+}
+
+fn outcome(scope: Scope<Strip>) -> (List<Outcome>, Strip) {
+  var console = [before()]
+  outcomes = scenes.recall_scene(edit console, scenes.store_scene([saved()]), [0], scope)
+  (outcomes, console[0])
+}

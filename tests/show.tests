@@ -1,0 +1,45 @@
+// The strip and the values that the tests of patterns and safes start from.
+
+import arrays
+
+pub type Preamp = Int where 0 <= it <= 60
+pub type Fader = Int where -90 <= it <= 10
+pub type Insert = off | delay(time: Int)
+
+pub data Equaliser { on: Bool, low: Int, high: Int } where low < high
+pub data Send { level: Int, on: Bool }
+
+pub data Strip {
+  preamp: Preamp,
+  eq: Equaliser,
+  sends: [Send; 3],
+  insert: Insert,
+  groups: List<Int>,
+  fader: Fader,
+}
+
+pub fn sends(levels: [Int; 3], on: Bool) -> [Send; 3] {
+  arrays.map(levels, level => Send { level, on })
+}
+
+pub fn before() -> Strip {
+  Strip {
+    preamp: 20,
+    eq: Equaliser { on: true, low: 100, high: 1000 },
+    sends: sends([0, 0, 0], false),
+    insert: :delay(time: 100),
+    groups: [1],
+    fader: 0,
+  }
+}
+
+pub fn saved() -> Strip {
+  Strip {
+    preamp: 40,
+    eq: Equaliser { on: false, low: 2000, high: 5000 },
+    sends: sends([-10, -20, 0], true),
+    insert: :delay(time: 250),
+    groups: [2, 3],
+    fader: -6,
+  }
+}
