@@ -12,6 +12,7 @@ import ./core/path
 import ./core/pattern
 import ./core/range
 import ./core/refusal
+import ./core/safes
 import ./core/scope
 import ./core/strip
 import ./core/value
@@ -26,6 +27,9 @@ pub type Range = range.Range
 pub type Bound = range.Bound
 pub type Scope<S: Recallable> = scope.Scope<S>
 pub type UnknownPath = scope.UnknownPath
+pub type Safe = safes.Safe
+pub type Safes<S: Recallable> = safes.Safes<S>
+pub type NegativeChannel = safes.NegativeChannel
 pub type Value = value.Value
 pub type Refusal = refusal.Refusal
 pub type Reason = refusal.Reason

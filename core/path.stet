@@ -64,6 +64,10 @@ pub fn is_below_any(path: Str, others: Set<Text>) -> Bool {
   false
 }
 
+pub fn is_inside_any(path: Str, others: Set<Text>) -> Bool {
+  others.has(path) or is_below_any(path, others)
+}
+
 // The paths above one, from the top down, leaving out the strip's own.
 pub fn parents(path: Str) -> List<Text> {
   claim every parent: Text { result.has(parent) == path.starts_with(parent + ".") }

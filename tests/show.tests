@@ -1,6 +1,7 @@
 // The strip and the values that the tests of patterns and safes start from.
 
 import arrays
+import scenes { Safe, Safes }
 
 pub type Preamp = Int where 0 <= it <= 60
 pub type Fader = Int where -90 <= it <= 10
@@ -42,4 +43,10 @@ pub fn saved() -> Strip {
     groups: [2, 3],
     fader: -6,
   }
+}
+
+pub fn safes_of(list: [Safe]) -> Safes<Strip> {
+  var safes = Safes<Strip>()
+  for safe in list { safes.set(safe) }
+  safes
 }
