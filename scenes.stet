@@ -12,7 +12,7 @@ import ./core/path
 import ./core/pattern
 import ./core/range
 import ./core/refusal
-import ./core/safes
+import ./core/safes { paths_on }
 import ./core/scope
 import ./core/strip
 import ./core/value
@@ -69,6 +69,16 @@ pub data Recalled {
   // The scene's values that the strip has no field for. They were left out. If an array has become
   // a List, its items count as other fields, so a path such as "sends.0" can be in both lists.
   not_in_strip: List<Text> = [],
+}
+
+// The same for a recall with safes, whose first two lists leave out whatever is safe. It's a type
+// of its own since a new field in Recalled would break programs that take one apart or print it.
+pub data RecalledWithSafes {
+  not_in_scene: List<Text> = [],
+  not_in_strip: List<Text> = [],
+  // The fields that are in scope and safe, and that the scene would have changed or has a bad value
+  // for, in the strip's order. A variant, an optional or a List is listed by its own path.
+  held_back: List<Text> = [],
 }
 
 // Describes every field of a strip type, in the order that they're declared.
@@ -129,6 +139,25 @@ pub fn recall<S: Recallable>(edit live: S, stored: StoredStrip, scope: Scope<S>)
   }
 
   mismatches(changes.values, store(live).in_scope(scope))
+}
+
+// Recalls one strip as a given channel. What's safe on that channel is treated as out of scope.
+pub fn recall_with_safes<S: Recallable>(
+  edit live: S,
+  stored: StoredStrip,
+  scope: Scope<S>,
+  safes: Safes<S>,
+  channel: Int,
+) -> RecalledWithSafes fails Refusal | NegativeChannel {
+  safe_paths = paths_on(safes, channel)
+  held_back = live.changed_fields("", stored.inside(safe_paths).in_scope(scope))
+  report = recall(edit live, stored.outside(safe_paths), scope)
+
+  RecalledWithSafes {
+    not_in_scene: report.not_in_scene.filter(at => not path.is_inside_any(at, safe_paths)),
+    not_in_strip: report.not_in_strip,
+    held_back,
+  }
 }
 
 // Compares the values that a recall was given with those that the strip has after it.
@@ -236,4 +265,12 @@ fn StoredStrip.in_scope<S: Recallable>(self, scope: Scope<S>) -> Map<Text, Value
   var changes = copy @values
   changes.retain((at, _) => scope.is_full or listed.any(parent => path.is_within(at, parent)))
   changes
+}
+
+fn StoredStrip.inside(self, parents: Set<Text>) -> StoredStrip {
+  StoredStrip { values: @values.filter((at, _) => path.is_inside_any(at, parents)) }
+}
+
+fn StoredStrip.outside(self, parents: Set<Text>) -> StoredStrip {
+  StoredStrip { values: @values.filter((at, _) => not path.is_inside_any(at, parents)) }
 }

@@ -58,6 +58,10 @@ pub trait Recallable: Owned + Copy reads, builds {
       }
     }
 
+  // The fields at or below a path that a recall would change, or that `changes` has a bad value
+  // for, in the order that they're declared. It builds nothing, so no rule is run that could panic.
+  changed_fields(self, at: Str, changes: Values) -> List<Text>
+
   else "A strip can hold numbers, Bools, Text, Durations, records, arrays, Lists and variants."
 }
 
@@ -97,6 +101,12 @@ every Setting is Recallable {
     stored = changes.values.get(at) else return kept(live, at, Self.range())
     Self.from_value(stored) catch reason { fail Refusal { path: at, reason, range: Self.range() } }
   }
+
+  fn changed_fields(self, at: Str, changes: Values) -> List<Text> {
+    stored = changes.get(at) else return []
+    recalled = Self.from_value(stored) catch _ { return [at] }
+    if value.are_same(recalled.value(), @value()) { [] } else { [at] }
+  }
 }
 
 every Decimal is Recallable {
@@ -115,6 +125,11 @@ every Decimal is Recallable {
     stored = changes.values.get(at) else return kept(live, at)
     :decimal(digits) = stored else fail Refusal { path: at, reason: :wrong_kind(stored) }
     Self.read(digits) else fail Refusal { path: at, reason: :inexact(stored) }
+  }
+
+  fn changed_fields(self, at: Str, changes: Values) -> List<Text> {
+    stored = changes.get(at) else return []
+    if stored is :decimal(digits) and Self.read(digits) == self { [] } else { [at] }
   }
 }
 
@@ -170,6 +185,12 @@ every wrapper of Recallable is Recallable {
         }
       }
     }
+  }
+
+  fn changed_fields(self, at: Str, changes: Values) -> List<Text> {
+    var found = List<Text>()
+    for part in Self { found.append(self[part].changed_fields(at, changes)) }
+    found
   }
 }
 
@@ -268,6 +289,15 @@ every record of Recallable is Recallable {
 
     built
   }
+
+  fn changed_fields(self, at: Str, changes: Values) -> List<Text> {
+    var found = List<Text>()
+    for part in Self {
+      found.append(self[part].changed_fields(path.member(at, part.name, part.index), changes))
+    }
+
+    found
+  }
 }
 
 Array<T: Recallable, n> is Recallable {
@@ -344,6 +374,15 @@ Array<T: Recallable, n> is Recallable {
 
     items
   }
+
+  fn changed_fields(self, at: Str, changes: Values) -> List<Text> {
+    var found = List<Text>()
+    for index, item in self {
+      found.append(item.changed_fields(path.item(at, index), changes))
+    }
+
+    found
+  }
 }
 
 // A variant or an optional is one field, since what's below it depends on its case.
@@ -413,6 +452,22 @@ every variant of Recallable is Recallable {
 
     fail Refusal { path: at, reason: :unknown_choice(name) }
   }
+
+  fn changed_fields(self, at: Str, changes: Values) -> List<Text> {
+    stored = changes.get(at) else return []
+    match self {
+      for case(held) => {
+        if not (stored is :choice(name) and name == case.name) { return [at] }
+
+        for part in case {
+          below = path.held(at, case.name, case.size, part.name, part.index)
+          if not held[part].changed_fields(below, changes).is_empty() { return [at] }
+        }
+
+        []
+      }
+    }
+  }
 }
 
 // A list is one field too, since its items depend on its size.
@@ -473,6 +528,17 @@ List<T: Recallable> is Recallable {
     }
 
     items
+  }
+
+  fn changed_fields(self, at: Str, changes: Values) -> List<Text> {
+    stored = changes.get(at) else return []
+    if stored != :count(@size) { return [at] }
+
+    for index, item in self {
+      if not item.changed_fields(path.item(at, index), changes).is_empty() { return [at] }
+    }
+
+    []
   }
 }
 

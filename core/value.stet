@@ -31,6 +31,17 @@ Value is Shown {
   }
 }
 
+// Unlike `==`, it takes a NaN to be the same as another, and -0.0 to differ from 0.0.
+pub fn are_same(one: Value, other: Value) -> Bool {
+  claim result == identical(one, other)
+
+  match (one, other) {
+    (:real(number), :real(second)) => number.bits() == second.bits()
+    (:real32(number), :real32(second)) => number.bits() == second.bits()
+    else => one == other
+  }
+}
+
 // Each value is under its field's path.
 pub type Values = Map<Text, Value>
 
