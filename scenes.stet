@@ -81,6 +81,9 @@ pub data RecalledWithSafes {
   held_back: List<Text> = [],
 }
 
+// An Outcome of a recall with safes.
+pub type OutcomeWithSafes = recalled(RecalledWithSafes) | refused(Refusal) | not_chosen | not_stored
+
 // Describes every field of a strip type, in the order that they're declared.
 pub fn fields<S: Recallable>() -> List<Field> { S.fields("", Map()) }
 
@@ -206,10 +209,7 @@ pub fn recall_scene<S: Recallable>(
     }
   }
 
-  if channels.first_where(channel => not 0 <= channel < console.size) is some(channel) {
-    fail UnknownChannel { channel }
-  }
-
+  check_channels(channels, console.size)
   var outcomes = List<Outcome>()
   for channel in 0..console.size {
     outcomes.push(
@@ -224,6 +224,37 @@ pub fn recall_scene<S: Recallable>(
   }
 
   outcomes
+}
+
+// The same, except that what's safe on each channel is treated as out of scope there.
+pub fn recall_scene_with_safes<S: Recallable>(
+  edit console: [S],
+  scene: Scene,
+  channels: [Int],
+  scope: Scope<S>,
+  safes: Safes<S>,
+) -> List<OutcomeWithSafes> fails UnknownChannel {
+  check_channels(channels, console.size)
+  var outcomes = List<OutcomeWithSafes>()
+  for channel in 0..console.size {
+    outcomes.push(
+      if not channels.has(channel) {
+        :not_chosen
+      } else if scene.strips.get(channel) is some(stored) {
+        try_recall_with_safes(edit console[channel], stored, scope, safes, channel)
+      } else {
+        :not_stored
+      }
+    )
+  }
+
+  outcomes
+}
+
+fn check_channels(channels: [Int], console_size: Int) fails UnknownChannel {
+  if channels.first_where(channel => not 0 <= channel < console_size) is some(channel) {
+    fail UnknownChannel { channel }
+  }
 }
 
 // What an outcome says about one channel's strip, before and after.
@@ -252,6 +283,23 @@ fn try_recall<S: Recallable>(edit live: S, stored: StoredStrip, scope: Scope<S>)
   claim is_outcome(result, old live, live, true, some(stored), scope)
 
   recalled = recall(edit live, stored, scope) catch refused { return :refused(refused) }
+  :recalled(recalled)
+}
+
+fn try_recall_with_safes<S: Recallable>(
+  edit live: S,
+  stored: StoredStrip,
+  scope: Scope<S>,
+  safes: Safes<S>,
+  channel: Size,
+) -> OutcomeWithSafes {
+  recalled = recall_with_safes(edit live, stored, scope, safes, channel) catch failure {
+    match failure {
+      Refusal(refused) => return :refused(refused)
+      NegativeChannel(_) => never
+    }
+  }
+
   :recalled(recalled)
 }
 
