@@ -27,6 +27,8 @@ pub type Range = range.Range
 pub type Bound = range.Bound
 pub type Scope<S: Recallable> = scope.Scope<S>
 pub type UnknownPath = scope.UnknownPath
+pub type StoredScope = scope.StoredScope
+pub type UnknownPaths = scope.UnknownPaths
 pub type Safe = safes.Safe
 pub type Safes<S: Recallable> = safes.Safes<S>
 pub type NegativeChannel = safes.NegativeChannel

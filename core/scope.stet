@@ -1,4 +1,6 @@
 // Which fields of a strip a recall may change.
+import bytes { Bytes }
+import json { Json }
 import ./pattern
 import ./strip { Recallable }
 
@@ -41,4 +43,38 @@ pub fn Scope.of(paths: [Str]) -> Scope<S> fails UnknownPath {
 
 pub fn Scope.covers(self, field: Str) -> Bool {
   @is_full or @paths.any(chosen => pattern.covers<S>(chosen, field))
+}
+
+// A scope as it was written. Another build may have stored it, so it's checked when it's loaded.
+pub type StoredScope = full | paths(List<Text>)
+
+StoredScope is Json
+StoredScope is Bytes
+
+// Every saved path or pattern that this build doesn't know.
+pub data UnknownPaths { paths: List<Text> }
+
+UnknownPaths is Shown {
+  fn text(self) -> Text {
+    "the strip has no field at {@paths.map(chosen => "\"{chosen}\"").join(", ")}"
+  }
+}
+
+pub fn Scope.store(self) -> StoredScope {
+  if @is_full { :full } else { :paths(@paths) }
+}
+
+pub fn Scope.load(stored: StoredScope) -> Scope<S> fails UnknownPaths {
+  if stored is :paths(paths) {
+    unknown = paths.filter(chosen => not pattern.is_known<S>(chosen))
+    if not unknown.is_empty() { fail UnknownPaths { paths: unknown } }
+  }
+
+  Scope<S>.load_rest(stored)
+}
+
+// Leaves out the paths that `load` would fail with, and doesn't say so.
+pub fn Scope.load_rest(stored: StoredScope) -> Scope<S> {
+  :paths(paths) = stored else return Scope<S>.full()
+  Scope { is_full: false, paths: paths.filter(chosen => pattern.is_known<S>(chosen)) }
 }

@@ -19,6 +19,18 @@ pub data Strip {
   fader: Fader,
 }
 
+// A later build has four sends, calls the preamp `gain`, and has no `eq.on`.
+pub data LaterEqualiser { low: Int, high: Int }
+
+pub data LaterStrip {
+  gain: Preamp,
+  eq: LaterEqualiser,
+  sends: [Send; 4],
+  insert: Insert,
+  groups: List<Int>,
+  fader: Fader,
+}
+
 pub fn sends(levels: [Int; 3], on: Bool) -> [Send; 3] {
   arrays.map(levels, level => Send { level, on })
 }
