@@ -32,6 +32,8 @@ pub type UnknownPaths = scope.UnknownPaths
 pub type Safe = safes.Safe
 pub type Safes<S: Recallable> = safes.Safes<S>
 pub type NegativeChannel = safes.NegativeChannel
+pub type StoredSafes = safes.StoredSafes
+pub type UnknownSafes = safes.UnknownSafes
 pub type Value = value.Value
 pub type Refusal = refusal.Refusal
 pub type Reason = refusal.Reason

@@ -1,4 +1,6 @@
 // What no recall may change, on which channels.
+import bytes { Bytes }
+import json { Json }
 import ./path
 import ./pattern
 import ./scope { UnknownPath }
@@ -9,6 +11,9 @@ pub type Safe =
   | every_channel(path: Text)
   | one_channel(channel: Int, path: Text)
   | whole_channel(channel: Int)
+
+Safe is Json
+Safe is Bytes
 
 Safe is Shown {
   fn text(self) -> Text {
@@ -92,4 +97,39 @@ pub fn paths_on<S: Recallable>(safes: Safes<S>, channel: Int) -> Set<Text> fails
   }
 
   found
+}
+
+// Safes as they were written. Another build may have stored them, so they're checked when they're
+// loaded.
+pub data StoredSafes { safes: List<Safe> }
+
+StoredSafes is Json
+StoredSafes is Bytes
+
+// Every saved safe whose path or pattern this build doesn't know, or whose channel is negative.
+pub data UnknownSafes { safes: List<Safe> }
+
+UnknownSafes is Shown {
+  fn text(self) -> Text {
+    "these safes name a field or a channel that doesn't exist: {@safes.map(safe => "{safe}").join(", ")}"
+  }
+}
+
+pub fn Safes.store(self) -> StoredSafes { StoredSafes { safes: @list() } }
+
+pub fn Safes.load(stored: StoredSafes) -> Safes<S> fails UnknownSafes {
+  loaded = Safes<S>.load_rest(stored)
+  unknown = stored.safes.filter(safe => not loaded.listings.has(safe))
+  if not unknown.is_empty() { fail UnknownSafes { safes: unknown } }
+  loaded
+}
+
+// Leaves out the safes that `load` would fail with, and doesn't say so.
+pub fn Safes.load_rest(stored: StoredSafes) -> Safes<S> {
+  var loaded = Safes<S>()
+  for safe in stored.safes {
+    loaded.set(safe) catch _ { continue }
+  }
+
+  loaded
 }
