@@ -3,7 +3,9 @@
 // fields.
 import ./core/path
 import ./core/strip
-import ./scenes { Recallable, Refusal, Scene, Scope, StoredStrip, UnknownPath, Value }
+import ./scenes {
+  OutcomeWithSafes, Recallable, Refusal, Safes, Scene, Scope, StoredStrip, UnknownPath, Value,
+}
 
 must be proved
 
@@ -187,4 +189,101 @@ pub fn a_scene_holds_each_channel(console: [Strip]) -> Scene {
     and every channel, stored in result.strips { identical(stored, scenes.store(console[channel])) }
 
   scenes.store_scene(console)
+}
+
+// Whatever the scope and whatever the scene holds.
+pub fn safe_fields_are_left_alone(
+  edit live: Strip,
+  stored: StoredStrip,
+  scope: Scope<Strip>,
+  safes: Safes<Strip>,
+  channel: Int,
+) {
+  claim keeps_safe_fields(old live, live, safes, channel)
+  claim keeps_safe_bands((old live).eq.bands, live.eq.bands, safes, channel)
+
+  _ = scenes.recall_with_safes(edit live, stored, scope, safes, channel) catch _ { return }
+}
+
+pub fn each_channel_keeps_its_safe_fields(
+  edit console: [Strip],
+  scene: Scene,
+  channels: [Int],
+  scope: Scope<Strip>,
+  safes: Safes<Strip>,
+) {
+  claim every channel, after in console {
+    keeps_safe_fields((old console)[channel], after, safes, channel)
+  }
+
+  claim every channel, after in console {
+    keeps_safe_bands((old console)[channel].eq.bands, after.eq.bands, safes, channel)
+  }
+
+  spec before = console
+  outcomes = scenes.recall_scene_with_safes(edit console, scene, channels, scope, safes) catch _ {
+    return
+  }
+
+  prove every channel, after in console {
+    keeps_safe_fields(before[channel], after, safes, channel)
+      and keeps_safe_bands(before[channel].eq.bands, after.eq.bands, safes, channel)
+  } by {
+    if channels.has(channel) and scene.strips.get(channel) is some(stored) {
+      an_outcome_keeps_safe_fields(
+        outcomes[channel],
+        before[channel],
+        after,
+        stored,
+        scope,
+        safes,
+        channel,
+      )
+    }
+  }
+}
+
+proof fn an_outcome_keeps_safe_fields(
+  outcome: OutcomeWithSafes,
+  before: Strip,
+  after: Strip,
+  stored: StoredStrip,
+  scope: Scope<Strip>,
+  safes: Safes<Strip>,
+  channel: Int,
+) {
+  require scenes.is_outcome_with_safes(outcome, before, after, stored, scope, safes, channel)
+
+  claim keeps_safe_fields(before, after, safes, channel)
+  claim keeps_safe_bands(before.eq.bands, after.eq.bands, safes, channel)
+}
+
+spec fn keeps_safe_fields(before: Strip, after: Strip, safes: Safes<Strip>, channel: Int) -> Bool {
+  (not safes.covers(channel, "name") or after.name == before.name)
+    and (not safes.covers(channel, "preamp.gain") or after.preamp.gain == before.preamp.gain)
+    and (not safes.covers(channel, "preamp.phantom")
+      or after.preamp.phantom == before.preamp.phantom)
+    and (not safes.covers(channel, "preamp.trim") or after.preamp.trim == before.preamp.trim)
+    and (not safes.covers(channel, "gate") or after.gate == before.gate)
+    and (not safes.covers(channel, "insert") or after.insert == before.insert)
+    and (not safes.covers(channel, "pan.0") or after.pan.0 == before.pan.0)
+    and (not safes.covers(channel, "pan.1") or after.pan.1 == before.pan.1)
+    and (not safes.covers(channel, "groups") or after.groups == before.groups)
+    and (not safes.covers(channel, "fader") or identical(after.fader, before.fader))
+}
+
+spec fn keeps_safe_bands(
+  before: [Band; 4],
+  after: [Band; 4],
+  safes: Safes<Strip>,
+  channel: Int,
+) -> Bool {
+  every band in 0..4 {
+    at = path.item_of("eq.bands", band)
+    (not safes.covers(channel, path.child_of(at, "gain")) or after[band].gain == before[band].gain)
+      and (not safes.covers(channel, path.child_of(at, "width"))
+        or identical(after[band].width, before[band].width))
+      and (not safes.covers(channel, path.child_of(at, "shape"))
+        or after[band].shape == before[band].shape)
+  }
 }

@@ -9,11 +9,10 @@ import json { Json }
 import ./core/changes { Changes }
 import ./core/field
 import ./core/path
-import ./core/pattern
 import ./core/range
 import ./core/refusal
-import ./core/safes { paths_on }
-import ./core/scope
+import ./core/safes { check_channel, paths_on }
+import ./core/scope { keep_covered }
 import ./core/strip
 import ./core/value
 
@@ -156,6 +155,17 @@ pub fn recall_with_safes<S: Recallable>(
   safes: Safes<S>,
   channel: Int,
 ) -> RecalledWithSafes fails Refusal | NegativeChannel {
+  claim if fails { identical(live, old live) }
+  claim (fails NegativeChannel(_)) == (channel < 0)
+  claim if succeeds {
+    is_outcome_with_safes(:recalled(result), old live, live, stored, scope, safes, channel)
+  }
+
+  claim if fails Refusal(refused) {
+    is_outcome_with_safes(:refused(refused), old live, live, stored, scope, safes, channel)
+  }
+
+  check_channel(channel)
   safe_paths = paths_on(safes, channel)
   held_back = live.changed_fields("", stored.inside(safe_paths).in_scope(scope))
   report = recall(edit live, stored.outside(safe_paths), scope)
@@ -238,6 +248,27 @@ pub fn recall_scene_with_safes<S: Recallable>(
   scope: Scope<S>,
   safes: Safes<S>,
 ) -> List<OutcomeWithSafes> fails UnknownChannel {
+  claim fails == any channel in channels { not 0 <= channel < console.size }
+  claim if fails { identical(console, old console) }
+  claim if succeeds {
+    result.size == console.size and every channel, outcome in result {
+      if channels.has(channel) and scene.strips.get(channel) is some(stored) {
+        is_outcome_with_safes(
+          outcome,
+          (old console)[channel],
+          console[channel],
+          stored,
+          scope,
+          safes,
+          channel,
+        )
+      } else {
+        identical(console[channel], (old console)[channel])
+          and if channels.has(channel) { outcome is :not_stored } else { outcome is :not_chosen }
+      }
+    }
+  }
+
   check_channels(channels, console.size)
   var outcomes = List<OutcomeWithSafes>()
   for channel in 0..console.size {
@@ -283,6 +314,33 @@ spec fn is_outcome<S: Recallable>(
   }
 }
 
+// A recall with safes ends as a plain one would, if the scene had no value for anything that's
+// safe.
+internal spec fn is_outcome_with_safes<S: Recallable>(
+  outcome: OutcomeWithSafes,
+  before: S,
+  after: S,
+  stored: StoredStrip,
+  scope: Scope<S>,
+  safes: Safes<S>,
+  channel: Int,
+) -> Bool {
+  plain: Outcome = match outcome {
+    :recalled(_) => :recalled(Recalled {})
+    :refused(refused) => :refused(refused)
+    :not_chosen | :not_stored => return false
+  }
+
+  any rest: StoredStrip {
+    is_outcome(plain, before, after, true, some(rest), scope) and every at: Text {
+      identical(
+        rest.values.get(at),
+        if safes.covers(channel, at) { none } else { stored.values.get(at) },
+      )
+    }
+  }
+}
+
 fn try_recall<S: Recallable>(edit live: S, stored: StoredStrip, scope: Scope<S>) -> Outcome {
   claim is_outcome(result, old live, live, true, some(stored), scope)
 
@@ -297,6 +355,8 @@ fn try_recall_with_safes<S: Recallable>(
   safes: Safes<S>,
   channel: Size,
 ) -> OutcomeWithSafes {
+  claim is_outcome_with_safes(result, old live, live, stored, scope, safes, channel)
+
   recalled = recall_with_safes(edit live, stored, scope, safes, channel) catch failure {
     match failure {
       Refusal(refused) => return :refused(refused)
@@ -312,10 +372,8 @@ fn StoredStrip.in_scope<S: Recallable>(self, scope: Scope<S>) -> Map<Text, Value
     identical(result.get(at), if scope.covers(at) { @values.get(at) } else { none })
   }
 
-  // Asking `covers` would work out each pattern again for each value.
-  listed = scope.paths.flat_map(chosen => pattern.listing<S>(chosen))
   var changes = copy @values
-  changes.retain((at, _) => scope.is_full or listed.any(parent => path.is_within(at, parent)))
+  keep_covered(edit changes, scope)
   changes
 }
 
@@ -324,5 +382,14 @@ fn StoredStrip.inside(self, parents: Set<Text>) -> StoredStrip {
 }
 
 fn StoredStrip.outside(self, parents: Set<Text>) -> StoredStrip {
-  StoredStrip { values: @values.filter((at, _) => not path.is_inside_any(at, parents)) }
+  claim every at: Text {
+    identical(
+      result.values.get(at),
+      if path.inside_any(at, parents) { none } else { @values.get(at) },
+    )
+  }
+
+  var rest = copy self
+  rest.values.retain((at, _) => not path.is_inside_any(at, parents))
+  rest
 }

@@ -54,6 +54,8 @@ pub fn is_within(path: Str, parent: Str) -> Bool {
 }
 
 pub fn is_below_any(path: Str, others: Set<Text>) -> Bool {
+  claim result == any other in others { other != path and inside(path, other) }
+
   if others.is_empty() { return false }
   if others.has("") { return not path.is_empty() }
 
@@ -65,6 +67,8 @@ pub fn is_below_any(path: Str, others: Set<Text>) -> Bool {
 }
 
 pub fn is_inside_any(path: Str, others: Set<Text>) -> Bool {
+  claim result == inside_any(path, others)
+
   others.has(path) or is_below_any(path, others)
 }
 
@@ -115,6 +119,11 @@ pub spec fn within(path: Str, parent: Str) -> Bool {
 
 // The same, except that every path is inside the strip's own.
 pub spec fn inside(path: Str, parent: Str) -> Bool { parent == "" or within(path, parent) }
+
+pub spec fn inside_any(path: Str, parents: Set<Text>) -> Bool {
+  opaque
+  any parent in parents { inside(path, parent) }
+}
 
 pub spec fn is_name(name: Str) -> Bool { name != "" and not name.has('.') }
 

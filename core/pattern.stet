@@ -22,16 +22,35 @@ pub fn listing<S: Recallable>(chosen: Str) -> List<Text> {
   named<S>.paths.filter(at => fits(at, chosen)).into_list()
 }
 
-// Whether a path or a pattern covers a field. To ask about many fields, get its listing once.
+// Whether a path or a pattern covers a field.
 pub fn covers<S: Recallable>(chosen: Str, field: Str) -> Bool {
   claim result == reaches<S>(chosen, field)
+  claim never panics
+  claim terminates
 
   if not chosen.has('*') { return path.is_within(field, chosen) }
-  named<S>.paths.any(at => path.is_within(field, at) and fits(at, chosen))
+
+  for end, byte in field.bytes {
+    invariant every at: Text {
+      if at.size < end and path.within(field, at) { not is_fitted<S>(chosen, at) }
+    }
+
+    if byte == '.' and picks<S>(chosen, field[..end]) { return true }
+  }
+
+  picks<S>(chosen, field)
+}
+
+fn picks<S: Recallable>(pattern: Str, at: Str) -> Bool {
+  claim result == is_fitted<S>(pattern, at)
+
+  fits(at, pattern) and named<S>.paths.has(at)
 }
 
 fn fits(at: Str, pattern: Str) -> Bool {
   claim result == has_names(at, pattern)
+  claim never panics
+  claim terminates
 
   var names = at.split('.')
   for index, wanted in pattern.split('.') {
@@ -78,11 +97,17 @@ pub spec fn has_names(at: Str, pattern: Str) -> Bool {
 }
 
 pub spec fn is_named<S: Recallable>(at: Str) -> Bool {
+  opaque
   at != "" and any field: Text { S.has_field("", field) and path.within(field, at) }
 }
 
 pub spec fn stands_for<S: Recallable>(chosen: Str, at: Str) -> Bool {
-  if chosen.has('*') { is_named<S>(at) and has_names(at, chosen) } else { at == chosen }
+  if chosen.has('*') { is_fitted<S>(chosen, at) } else { at == chosen }
+}
+
+pub spec fn is_fitted<S: Recallable>(pattern: Str, at: Str) -> Bool {
+  opaque
+  is_named<S>(at) and has_names(at, pattern)
 }
 
 pub spec fn names_something<S: Recallable>(chosen: Str) -> Bool {
@@ -94,6 +119,11 @@ pub spec fn names_something<S: Recallable>(chosen: Str) -> Bool {
 }
 
 pub spec fn reaches<S: Recallable>(chosen: Str, field: Str) -> Bool {
-  if not chosen.has('*') { return path.within(field, chosen) }
-  any at: Text { stands_for<S>(chosen, at) and path.within(field, at) }
+  opaque
+  if chosen.has('*') { is_within_fitted<S>(chosen, field) } else { path.within(field, chosen) }
+}
+
+pub spec fn is_within_fitted<S: Recallable>(pattern: Str, field: Str) -> Bool {
+  opaque
+  any at: Text { is_fitted<S>(pattern, at) and path.within(field, at) }
 }

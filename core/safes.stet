@@ -43,13 +43,30 @@ pub fn Safe.path(self) -> Str? {
 
 fn Safe.is_on(self, channel: Int) -> Bool { (@channel() else channel) == channel }
 
+// What one safe means.
+pub spec fn protects<S: Recallable>(safe: Safe, channel: Int, field: Str) -> Bool {
+  match safe {
+    :every_channel(chosen) => pattern.reaches<S>(chosen, field)
+    :one_channel(only, chosen) => only == channel and pattern.reaches<S>(chosen, field)
+    :whole_channel(only) => only == channel
+  }
+}
+
+pub spec fn is_valid<S: Recallable>(safe: Safe) -> Bool {
+  match safe {
+    :every_channel(chosen) => pattern.names_something<S>(chosen)
+    :one_channel(channel, chosen) => channel >= 0 and pattern.names_something<S>(chosen)
+    :whole_channel(channel) => channel >= 0
+  }
+}
+
 pub data NegativeChannel { channel: Int }
 
 NegativeChannel is Shown {
   fn text(self) -> Text { "channels count from 0, so there's no channel {@channel}" }
 }
 
-fn check_channel(channel: Int?) fails NegativeChannel {
+pub fn check_channel(channel: Int?) fails NegativeChannel {
   if channel is some(number) and number < 0 { fail NegativeChannel { channel: number } }
 }
 
@@ -59,22 +76,68 @@ pub type Safes<S: Recallable> {
   // strip's own, which is empty.
   listings: Map<Safe, List<Text>>,
 }
+  claim every safe, listing in @listings { is_valid<S>(safe) and is_listing<S>(safe, listing) }
 
-pub fn Safes.new() -> Safes<S> { Safes { listings: Map() } }
+spec fn is_listing<S: Recallable>(safe: Safe, listing: [Text]) -> Bool {
+  opaque
+  every channel: Int {
+    every field: Text {
+      protects<S>(safe, channel, field)
+        == (safe.is_on(channel) and any at in listing { path.inside(field, at) })
+    }
+  }
+}
+
+// Whether a safe is set in these same terms.
+pub spec fn Safes.has(self, safe: Safe) -> Bool { @listings.has(safe) }
+
+// What `is_safe` answers, for claims.
+pub spec fn Safes.covers(self, channel: Int, field: Str) -> Bool {
+  opaque
+  any safe, _ in @listings { protects<S>(safe, channel, field) }
+}
+
+pub fn Safes.new() -> Safes<S> {
+  claim every safe: Safe { not result.has(safe) }
+
+  Safes { listings: Map() }
+}
 
 // Setting a safe twice is the same as once. Its channel needn't be one that the console has.
 pub fn Safes.set(edit self, safe: Safe) fails NegativeChannel | UnknownPath {
+  claim succeeds == is_valid<S>(safe)
+  claim every other: Safe {
+    @has(other) == ((old self).has(other) or succeeds and other == safe)
+  }
+
   check_channel(safe.channel())
   if safe.path() is some(chosen) and not pattern.is_known<S>(chosen) {
     fail UnknownPath { path: chosen }
   }
 
-  @listings[safe] = pattern.listing<S>(safe.path() else "")
+  @listings[safe] = listing_of<S>(safe)
+}
+
+fn listing_of<S: Recallable>(safe: Safe) -> List<Text> {
+  claim if is_valid<S>(safe) { is_listing<S>(safe, result) }
+
+  chosen = safe.path() else return [""]
+  listing = pattern.listing<S>(chosen)
+  prove if is_valid<S>(safe) { not listing.has("") }
+  prove every field: Text {
+    pattern.reaches<S>(chosen, field) == any at in listing { path.within(field, at) }
+  }
+
+  listing
 }
 
 // Takes away the safe that was set in these same terms, and returns whether there was one. Another
 // safe may still cover its fields.
 pub fn Safes.clear(edit self, safe: Safe) -> Bool fails NegativeChannel {
+  claim fails == (safe.channel() is some(channel) and channel < 0)
+  claim if succeeds { result == (old self).has(safe) }
+  claim every other: Safe { @has(other) == ((old self).has(other) and other != safe) }
+
   check_channel(safe.channel())
   was_set = @listings.has(safe)
   @listings.retain((other, _) => other != safe)
@@ -82,15 +145,26 @@ pub fn Safes.clear(edit self, safe: Safe) -> Bool fails NegativeChannel {
 }
 
 // The safes as they were written, in the order that they were set.
-pub fn Safes.list(self) -> List<Safe> { @listings.keys() }
+pub fn Safes.list(self) -> List<Safe> {
+  claim every safe: Safe { result.has(safe) == @has(safe) }
+
+  @listings.keys()
+}
 
 pub fn Safes.is_safe(self, channel: Int, field: Str) -> Bool fails NegativeChannel {
+  claim fails == (channel < 0)
+  claim if succeeds { result == @covers(channel, field) }
+
+  check_channel(channel)
   path.is_inside_any(field, paths_on(self, channel))
 }
 
 // The paths that are safe on a channel, with all that's below them.
-pub fn paths_on<S: Recallable>(safes: Safes<S>, channel: Int) -> Set<Text> fails NegativeChannel {
-  check_channel(channel)
+pub fn paths_on<S: Recallable>(safes: Safes<S>, channel: Int) -> Set<Text> {
+  claim every field: Text {
+    path.inside_any(field, result) == safes.covers(channel, field)
+  }
+
   var found = Set<Text>()
   for safe, listing in safes.listings {
     if safe.is_on(channel) { found.extend(listing) }
@@ -118,14 +192,29 @@ UnknownSafes is Shown {
 pub fn Safes.store(self) -> StoredSafes { StoredSafes { safes: @list() } }
 
 pub fn Safes.load(stored: StoredSafes) -> Safes<S> fails UnknownSafes {
+  claim succeeds == every safe in stored.safes { is_valid<S>(safe) }
+  claim if succeeds {
+    every safe: Safe { result.has(safe) == stored.safes.has(safe) }
+  }
+
+  claim if fails unknown {
+    every safe: Safe {
+      unknown.safes.has(safe) == (stored.safes.has(safe) and not is_valid<S>(safe))
+    }
+  }
+
   loaded = Safes<S>.load_rest(stored)
-  unknown = stored.safes.filter(safe => not loaded.listings.has(safe))
-  if not unknown.is_empty() { fail UnknownSafes { safes: unknown } }
+  left_out = stored.safes.filter(safe => not loaded.listings.has(safe))
+  if not left_out.is_empty() { fail UnknownSafes { safes: left_out } }
   loaded
 }
 
 // Leaves out the safes that `load` would fail with, and doesn't say so.
 pub fn Safes.load_rest(stored: StoredSafes) -> Safes<S> {
+  claim every safe: Safe {
+    result.has(safe) == (stored.safes.has(safe) and is_valid<S>(safe))
+  }
+
   var loaded = Safes<S>()
   for safe in stored.safes {
     loaded.set(safe) catch _ { continue }

@@ -1,8 +1,10 @@
 // Which fields of a strip a recall may change.
 import bytes { Bytes }
 import json { Json }
+import ./path
 import ./pattern
 import ./strip { Recallable }
+import ./value { Values }
 
 // A scope for strips of type S. Its paths and patterns are as they were written, and have been
 // checked against that type. Importers can take it apart, so another field would break their
@@ -34,6 +36,13 @@ pub fn Scope.of(paths: [Str]) -> Scope<S> fails UnknownPath {
     }
   }
 
+  // This follows from the last one, but an importer's proofs need it for a wide record.
+  claim if succeeds and every chosen in paths { not chosen.has('*') } {
+    every field: Text {
+      result.covers(field) == any chosen in paths { path.is_within(field, chosen) }
+    }
+  }
+
   for chosen in paths {
     if not pattern.is_known<S>(chosen) { fail UnknownPath { path: chosen } }
   }
@@ -42,7 +51,28 @@ pub fn Scope.of(paths: [Str]) -> Scope<S> fails UnknownPath {
 }
 
 pub fn Scope.covers(self, field: Str) -> Bool {
+  claim result == (@is_full or any chosen in @paths { pattern.reaches<S>(chosen, field) })
+
   @is_full or @paths.any(chosen => pattern.covers<S>(chosen, field))
+}
+
+// Keeps just the values that are in scope. It mustn't grow a list, or an importer's proofs couldn't
+// tell that it returns.
+pub fn keep_covered<S: Recallable>(edit values: Values, scope: Scope<S>) {
+  claim every at: Text {
+    identical(values.get(at), if scope.covers(at) { (old values).get(at) } else { none })
+  }
+
+  // Looking for stars again at each value would add half to the time of a long list of plain paths.
+  if scope.is_full or scope.paths.any(chosen => chosen.has('*')) {
+    values.retain((at, _) => scope.covers(at))
+  } else {
+    prove every at: Text {
+      scope.covers(at) == any chosen in scope.paths { path.within(at, chosen) }
+    }
+
+    values.retain((at, _) => scope.paths.any(chosen => path.is_within(at, chosen)))
+  }
 }
 
 // A scope as it was written. Another build may have stored it, so it's checked when it's loaded.
