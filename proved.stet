@@ -2,9 +2,10 @@
 // a strip with every shape of field, and states the rules again in terms of that strip's own
 // fields.
 import ./core/path
+import ./core/pattern
 import ./core/strip
 import ./scenes {
-  OutcomeWithSafes, Recallable, Refusal, Safes, Scene, Scope, StoredStrip, UnknownPath, Value,
+  OutcomeWithSafes, Recallable, Refusal, Safe, Safes, Scene, Scope, StoredStrip, UnknownPath, Value,
 }
 
 must be proved
@@ -286,4 +287,103 @@ spec fn keeps_safe_bands(
       and (not safes.covers(channel, path.child_of(at, "shape"))
         or after[band].shape == before[band].shape)
   }
+}
+
+// A scope that was made by hand covers the same stored paths, less those that are safe.
+pub fn safes_are_as_if_left_out(
+  before: Strip,
+  stored: StoredStrip,
+  scope: Scope<Strip>,
+  safes: Safes<Strip>,
+  channel: Size,
+  by_hand: Scope<Strip>,
+) -> ProofOnly<Bool> {
+  proved require every at, _ in stored.values {
+    by_hand.covers(at) == (scope.covers(at) and not safes.covers(channel, at))
+  }
+
+  claim result
+
+  prove every first: Map<Text, Value> {
+    every second: Map<Text, Value> {
+      every after: Strip {
+        if recalls(after, before, first)
+            and every at: Text { identical(first.get(at), second.get(at)) } {
+          recalls(after, before, second)
+        }
+      }
+    }
+  }
+
+  var one = copy before, other = copy before
+  var is_one_refused = false, is_other_refused = false
+  _ = scenes.recall_with_safes(edit one, stored, scope, safes, channel) catch _ {
+    is_one_refused = true
+  }
+
+  _ = scenes.recall(edit other, stored, by_hand) catch _ { is_other_refused = true }
+  proof_only(is_one_refused == is_other_refused and identical(one, other))
+}
+
+// From setting the safes to the cue, with whatever others were set before.
+pub fn a_show_keeps_what_it_made_safe(
+  edit live: Strip,
+  edit safes: Safes<Strip>,
+  stored: StoredStrip,
+  scope: Scope<Strip>,
+) {
+  claim succeeds
+  claim live.preamp.gain == old live.preamp.gain
+  claim live.eq.bands[2].gain == (old live).eq.bands[2].gain
+
+  proof a_pattern_fits_a_band()
+  safes.set(:every_channel("preamp"))
+  safes.set(:one_channel(1, "eq.bands.*.gain"))
+  _ = safes.clear(:one_channel(1, "preamp"))
+  prove safes.has(:every_channel("preamp")) and safes.has(:one_channel(1, "eq.bands.*.gain"))
+  prove safes.covers(1, "preamp.gain") and safes.covers(1, "eq.bands.2.gain")
+  safe_fields_are_left_alone(edit live, stored, scope, safes, 1)
+}
+
+proof fn a_pattern_fits_a_band() {
+  claim pattern.is_fitted<Strip>("eq.bands.*.gain", "eq.bands.2.gain")
+
+  prove path.child_of(path.item_of("eq.bands", 2), "gain") == "eq.bands.2.gain"
+  prove has_field<Strip>("eq.bands.2.gain")
+  prove pattern.is_named<Strip>("eq.bands.2.gain")
+  prove pattern.has_names("eq.bands.2.gain", "eq.bands.*.gain")
+}
+
+inline spec fn has_field<S: Recallable>(at: Str) -> Bool { S.has_field("", at) }
+
+pub fn a_wholly_safe_channel_is_recalled_unchanged(
+  edit live: Strip,
+  stored: StoredStrip,
+  scope: Scope<Strip>,
+  safes: Safes<Strip>,
+  channel: Size,
+) {
+  claim if safes.has(:whole_channel(channel)) { succeeds and identical(live, old live) }
+
+  prove if safes.has(:whole_channel(channel)) {
+    every at: Text { safes.covers(channel, at) }
+  }
+
+  prove every changes: Map<Text, Value> {
+    if every at: Text { changes.get(at) is none } {
+      every after: Strip { recalls(after, live, changes) == identical(after, live) }
+    }
+  }
+
+  _ = scenes.recall_with_safes(edit live, stored, scope, safes, channel)
+}
+
+pub fn stored_safes_load_again(safes: Safes<Strip>) -> Safes<Strip> {
+  claim succeeds and every safe: Safe { result.has(safe) == safes.has(safe) }
+
+  Safes<Strip>.load(safes.store())
+}
+
+inline spec fn recalls<S: Recallable>(after: S, before: S, changes: Map<Text, Value>) -> Bool {
+  after.is_recall_of(some(before), "", changes)
 }

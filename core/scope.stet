@@ -95,6 +95,15 @@ pub fn Scope.store(self) -> StoredScope {
 }
 
 pub fn Scope.load(stored: StoredScope) -> Scope<S> fails UnknownPaths {
+  claim fails
+    == (stored is :paths(paths) and any chosen in paths { not pattern.names_something<S>(chosen) })
+  claim if succeeds { result.store() == stored }
+  claim if fails failure {
+    stored is :paths(paths) and every chosen: Text {
+      failure.paths.has(chosen) == (paths.has(chosen) and not pattern.names_something<S>(chosen))
+    }
+  }
+
   if stored is :paths(paths) {
     unknown = paths.filter(chosen => not pattern.is_known<S>(chosen))
     if not unknown.is_empty() { fail UnknownPaths { paths: unknown } }
@@ -105,6 +114,13 @@ pub fn Scope.load(stored: StoredScope) -> Scope<S> fails UnknownPaths {
 
 // Leaves out the paths that `load` would fail with, and doesn't say so.
 pub fn Scope.load_rest(stored: StoredScope) -> Scope<S> {
+  claim result.is_full == (stored is :full)
+  claim if stored is :paths(paths) {
+    every chosen: Text {
+      result.paths.has(chosen) == (paths.has(chosen) and pattern.names_something<S>(chosen))
+    }
+  }
+
   :paths(paths) = stored else return Scope<S>.full()
   Scope { is_full: false, paths: paths.filter(chosen => pattern.is_known<S>(chosen)) }
 }

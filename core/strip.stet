@@ -61,6 +61,7 @@ pub trait Recallable: Owned + Copy reads, builds {
   // The fields at or below a path that a recall would change, or that `changes` has a bad value
   // for, in the order that they're declared. It builds nothing, so no rule is run that could panic.
   changed_fields(self, at: Str, changes: Values) -> List<Text>
+    claim result.is_empty() == @is_recall_of(some(self), at, changes)
 
   else "A strip can hold numbers, Bools, Text, Durations, records, arrays, Lists and variants."
 }
