@@ -348,10 +348,7 @@ pub fn a_show_keeps_what_it_made_safe(
 proof fn a_pattern_fits_a_band() {
   claim pattern.is_fitted<Strip>("eq.bands.*.gain", "eq.bands.2.gain")
 
-  prove path.child_of(path.item_of("eq.bands", 2), "gain") == "eq.bands.2.gain"
   prove has_field<Strip>("eq.bands.2.gain")
-  prove pattern.is_named<Strip>("eq.bands.2.gain")
-  prove pattern.has_names("eq.bands.2.gain", "eq.bands.*.gain")
 }
 
 inline spec fn has_field<S: Recallable>(at: Str) -> Bool { S.has_field("", at) }

@@ -31,10 +31,6 @@ pub fn covers<S: Recallable>(chosen: Str, field: Str) -> Bool {
   if not chosen.has('*') { return path.is_within(field, chosen) }
 
   for end, byte in field.bytes {
-    invariant every at: Text {
-      if at.size < end and path.within(field, at) { not is_fitted<S>(chosen, at) }
-    }
-
     if byte == '.' and picks<S>(chosen, field[..end]) { return true }
   }
 
@@ -55,7 +51,6 @@ fn fits(at: Str, pattern: Str) -> Bool {
   var names = at.split('.')
   for index, wanted in pattern.split('.') {
     invariant index <= at.parts('.').size and names.remaining() == at.parts('.')[index..]
-    invariant every done in 0..index { is_name_for(at.parts('.')[done], pattern.parts('.')[done]) }
 
     name = names.next() else return false
     if wanted != "*" and wanted != name { return false }

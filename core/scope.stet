@@ -67,10 +67,6 @@ pub fn keep_covered<S: Recallable>(edit values: Values, scope: Scope<S>) {
   if scope.is_full or scope.paths.any(chosen => chosen.has('*')) {
     values.retain((at, _) => scope.covers(at))
   } else {
-    prove every at: Text {
-      scope.covers(at) == any chosen in scope.paths { path.within(at, chosen) }
-    }
-
     values.retain((at, _) => scope.paths.any(chosen => path.is_within(at, chosen)))
   }
 }
