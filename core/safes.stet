@@ -167,6 +167,18 @@ pub fn paths_on<S: Recallable>(safes: Safes<S>, channel: Int) -> Set<Text> {
 
   var found = Set<Text>()
   for safe, listing in safes.listings {
+    // Our own proofs pass without these steps, but an importer's need them.
+    invariant every field: Text {
+      path.inside_any(field, found) == any done, _ in safes.listings {
+        not _rest.has(done) and protects<S>(done, channel, field)
+      }
+    }
+
+    prove every field: Text {
+      protects<S>(safe, channel, field)
+        == (safe.is_on(channel) and any at in listing { path.inside(field, at) })
+    }
+
     if safe.is_on(channel) { found.extend(listing) }
   }
 
