@@ -69,6 +69,11 @@ pub fn is_below_any(path: Str, others: Set<Text>) -> Bool {
 pub fn is_inside_any(path: Str, others: Set<Text>) -> Bool {
   claim result == inside_any(path, others)
 
+  // Looking up each of a damaged path's parents could take the square of its size.
+  if path.size > 256 {
+    return others.any(other => other.is_empty() or is_within(path, other))
+  }
+
   others.has(path) or is_below_any(path, others)
 }
 

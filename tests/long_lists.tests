@@ -1,6 +1,6 @@
 // A recall's time has to grow with a List's length, and not with its square. At this length, the
 // square is well over a test's limit.
-import scenes { Recallable, Recalled, Scope }
+import scenes { Recallable, Recalled, Safes, Scope }
 import tasks
 
 const length = 150_000
@@ -55,4 +55,25 @@ test "a damaged path of a great many names is left out, and takes little memory"
   })
 
   expect report.not_in_strip == [damaged]
+}
+
+data Fader { lane: Lane<Point> = Lane {}, sends: [Int; 64] = [0; 64] }
+
+test "a long List is as quick to hold back, by a pattern" {
+  var safes = Safes<Fader>(), live = Fader { lane: Lane { points: List.filled(length, Point {}) } }
+  safes.set(:every_channel("lane.*"))
+  var stored = scenes.store(live)
+  stored.values["lane.points.{length - 1}.level"] = :whole(1)
+  expect scenes.recall_with_safes(edit live, stored, Scope.of(["*.points"]), safes, 0).held_back
+    == ["lane.points"]
+}
+
+test "a damaged path of a great many names doesn't hold up a recall with safes or a pattern" {
+  var safes = Safes<Fader>(), live = Fader {}, stored = scenes.store(Fader {})
+  safes.set(:every_channel("sends.*"))
+  names = ".x".repeat(2_000_000)
+  for parent in ["lane", "sends.0", "pad"] { stored.values["{parent}{names}"] = :whole(1) }
+
+  report = scenes.recall_with_safes(edit live, stored, Scope.of(["*"]), safes, 0)
+  expect report.not_in_strip == ["lane{names}"]
 }
