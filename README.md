@@ -1,5 +1,5 @@
 # scenes
-Scoped scene recall for a mixing console, in Stet. Give it your channel strip's record type, and it derives a path and a range for each field. A recall copies only the fields in scope. A stored value that's out of range refuses that strip's recall, and is never clamped.
+Scoped scene recall for a mixing console, in Stet. Give it your channel strip's record type, and it derives a path and a range for each field. A recall copies only the fields that are in scope and aren't safe. A stored value that's out of range refuses that strip's recall, and is never clamped.
 
 Add it to your project with `stet add PATH/TO/THIS/FOLDER desk/scenes`.
 
@@ -34,10 +34,54 @@ demo/main.stet recalls several channels from a show file that an older build sav
 |-|-|
 | `paths<S>()`, `parent_paths<S>()` | List the fields' paths, and the paths above them, such as `eq.bands`. |
 | `fields<S>()` | Gives each field's path, kind and range, and whether it's an F32. |
-| `Scope<S>.of(paths)`, `Scope<S>.full()` | Make a scope. `of` fails with `UnknownPath` if a path names nothing. |
+| `Scope<S>.of(paths)`, `Scope<S>.full()` | Make a scope. `of` takes paths and patterns, and fails with `UnknownPath` if one fits nothing. |
 | `store(strip)`, `store_scene(console)` | Return a `StoredStrip` or a `Scene`. Save either with `json` or `bytes`, and any build can recall it. |
 | `recall(edit live, stored, scope)` | Recalls one strip, or fails with a `Refusal`, which has a path, a reason and a range. It returns the paths in scope that only the scene has, or only the strip. |
 | `recall_scene(edit console, scene, channels, scope)` | Recalls the chosen channels, counted from 0, and returns an `Outcome` for every channel. |
+
+## Patterns
+In a scope or a safe, `*` stands for one whole name or index, as in `eq.bands.*.gain`. A pattern means what listing the field paths and parent paths that it fits would mean, so it never picks out part of a variant, an optional or a List.
+
+## Safes
+A safe protects fields from every recall that's given it, whatever the scope. With the same Strip:
+
+```stet
+import json
+import desk/scenes { Safes, Scope, StoredSafes }
+
+fn main() {
+  var safes = Safes<Strip>()
+  safes.set(:every_channel("preamp"))
+  safes.set(:one_channel(1, "eq.bands.*.gain"))
+  safes.set(:whole_channel(2))
+
+  var console = [Strip {}; 3]
+  scene = scenes.store_scene([Strip { preamp: 50, fader: -6.0 }; 3])
+  outcomes = scenes.recall_scene_with_safes(edit console, scene, [0, 1, 2], Scope.full(), safes)
+  Console.print("{console[0].preamp} {console[0].fader} {console[2].fader}")  // 20 -6 0
+  if outcomes[2] is :recalled(report) {
+    Console.print(report.held_back.join(" "))  // preamp fader
+  }
+
+  // In a later build, this fails with UnknownSafes if a safe's path has gone.
+  show_file = json.encode(safes.store())
+  loaded = Safes<Strip>.load(json.decode<StoredSafes>(show_file))
+  Console.print("{loaded.is_safe(1, "eq.bands.0.gain")}")  // true
+}
+```
+
+| Call | What it does |
+|-|-|
+| `safes.set(safe)` | Sets a safe, or fails with `UnknownPath`. Twice is the same as once. |
+| `safes.clear(safe)` | Takes away the safe that was set in those same terms, and returns whether there was one. |
+| `safes.list()`, `safes.is_safe(channel, field)` | List the safes as they were written, and say whether any covers a field. |
+| `recall_with_safes(edit live, stored, scope, safes, channel)` | Recalls one strip as that channel. Its report also has `held_back`: the fields that are in scope and safe, and that the scene would have changed or has a bad value for. |
+| `recall_scene_with_safes(edit console, scene, channels, scope, safes)` | Recalls the chosen channels, and returns an `OutcomeWithSafes` for every channel. |
+| `safes.store()`, `scope.store()` | Return a `StoredSafes` or a `StoredScope`, to save with `json` or `bytes`. They're kept as written, so a parent or a pattern covers the fields that a later build adds. |
+| `Safes<S>.load(stored)`, `Scope<S>.load(stored)` | Load them, or fail with `UnknownSafes` or `UnknownPaths`, which lists all that this build can't use, including any safe on a negative channel. |
+| `Safes<S>.load_rest(stored)`, `Scope<S>.load_rest(stored)` | Load the rest, and leave those out. Use them once the engineer has seen that list. |
+
+`set`, `clear`, `is_safe` and `recall_with_safes` fail with `NegativeChannel` if they're given one. A safe can get a strip refused, if keeping one field would break a rule about several, such as `low < high`.
 
 ## What a strip can hold
 - Integers, floats, Decimals, Durations, Bools and Text, and refined or distinct types over them.
@@ -58,7 +102,7 @@ A rule is run on stored values that may be damaged, so if it panics, the recall 
 The module that calls the package has to be able to name all of the strip's types, so make them `pub` if they're in another. A record with private fields opts in with `pub Strip is scenes.Recallable { may read, build }`. It can't `skip` a field, so leave meters and the like out of the scope instead.
 
 ## What's proved
-The proofs are for the strip in proved.stet, which has every shape of field. They cover any live strip, stored strip and scope, for calls that return.
+The proofs are for the strip in proved.stet, which has every shape of field. They cover any live strip, stored strip, scope and safes, for calls that return.
 - A field that's out of scope, or that the scene has no value for, stays exactly as it was. So does a variant, an optional or a List, with all that it holds.
 - A recalled field has exactly the stored value, so one that's out of range is refused. A refused recall changes nothing.
 - A recall is refused only if no valid strip has the values that it asks for.
@@ -66,15 +110,22 @@ The proofs are for the strip in proved.stet, which has every shape of field. The
 - Storing a strip and recalling it with the full scope gives back that strip. So does a scope of all the paths that `paths` lists.
 - `paths` lists each field once, and none is below another. `store` gives a value for each of them, and anything else that it gives is below one.
 - `Scope.of` accepts a path just if a listed path is at or below it. The scope covers the paths that it was given and the paths below them, and no others. That includes every field that's derived below a parent.
+- A pattern stands for just the field paths and parent paths that it fits, name by name, and is accepted just if there's one.
 - A scene holds each channel in its own place. Each chosen channel is recalled or refused by itself, and the others don't change.
+- A field that's safe on a channel is never changed by a recall that's given those safes, of one strip or of a scene. A field is safe just if a safe that's set covers it on that channel.
+- A recall with safes leaves the same strip as one whose scope covers the same stored values less the safe ones, and is refused just if that one is. A wholly safe channel is never refused.
+- Setting or clearing a safe affects no other. Setting one is refused just if its channel is negative, or its path fits nothing.
+- Loading safes or a scope gives just what was stored, or fails with a list of just those that this build can't use. `load_rest` gives just the others.
 
-Your own strip runs the same code. If a claim of yours relies on these, or a record in your strip has one, they're proved again for your strip's type. test/importer_proofs.sh does that for a record of 33 fields. It hasn't worked for one of 44, so group a wider one into sections.
+Your own strip runs the same code, and your claims can say `safes.covers(channel, field)` for `is_safe`. If a claim of yours relies on these, or a record in your strip has one, they're proved again for your strip's type. test/importer_proofs.sh does that for a record of 33 fields, with and without safes. It hasn't worked for one of 44, so group a wider one into sections.
 
 ## What's tested or checked
 These are only tested:
 - The ranges that are listed and named, and that they're the ones enforced. Most forms of range are read from the rule's source. That reading never decides whether a value fits, so a slip in it can't let a bad value in.
 - Which field a refusal blames and why, and the lists `not_in_scene` and `not_in_strip`. Recalls of damaged scenes are compared with two plain models, one of which has optionals, Lists and variants that hold values.
-- The order of `paths`, each field's kind, `parent_paths`, and saving as JSON or bytes.
+- With safes, those lists, `held_back`, and that a refusal is the same one as with a scope that was made by hand. Recalls of damaged scenes, with paths that the strip lacks too, are compared with recalls by such scopes.
+- That ten safes on each of 128 channels of 290 fields make a full recall take at most three times as long (test/safes_speed.sh). It takes about twice as long.
+- The order of `paths` and of the safes that are listed, each field's kind, `parent_paths`, and saving scenes, safes and scopes as JSON or bytes.
 - That a strip doesn't build if it has a skipped field, an empty array, a List whose items have no fields, a Map or a Set (test/refused_strips.sh).
 - That a List with a huge, damaged count is refused at once, and that a List of 150,000 records is recalled in good time.
 
