@@ -1,6 +1,5 @@
 // The strip and the values that the tests of patterns and safes start from.
 
-import arrays
 import scenes { Safe, Safes }
 
 pub type Preamp = Int where 0 <= it <= 60
@@ -32,7 +31,8 @@ pub data LaterStrip {
 }
 
 pub fn sends(levels: [Int; 3], on: Bool) -> [Send; 3] {
-  arrays.map(levels, level => Send { level, on })
+  [first, second, third] = levels
+  [Send { level: first, on }, Send { level: second, on }, Send { level: third, on }]
 }
 
 pub fn before() -> Strip {
