@@ -1,7 +1,9 @@
 # Notes
 
 ## Open questions
-- **Does a saved negative channel also stop me from loading the rest?** Here it doesn't. The load fails and lists that safe with the unknown ones, and loading the rest leaves it out. Failing again would be stricter, but one damaged entry would then cost a show all of its safes.
+- **Should a scene that this build stored follow a rename?** Here it doesn't, since the ticket and rule 5 clash if an old path is still in use. `gain` to `gain.level` would move this build's own `gain.level` to `gain.level.level`, and a full recall would lose it. Rule 5 wins. A scene from a build with other fields does follow that rename, unless the table also has `gain.level` to itself.
+- **May a value move to a path whose own value is moving away?** Here it may not, since that one is "already stored". With `a` to `b` and `b` to `c`, a scene that has `a` and `b` comes out with `a` and `c`. So a table can't swap two fields or shift an array's items along.
+- **If a variant, an optional or a List loses, does what it holds still move?** Here it stays too. Moving each stored value by itself would mix the loser's settings into the winner's.
 
 ## Rules that must always hold
 1. Whatever I leave out of the scope stays exactly as it was.
@@ -12,6 +14,8 @@
 6. A scene from an older build never disturbs a setting that it doesn't hold.
 7. A field that's safe on a channel is never changed by a recall that's given those safes, whatever the scope and whatever the scene holds.
 8. Everything else is recalled or refused exactly as if I had left the safe fields out of the scope myself.
+9. A value that a table of renames has moved is recalled, refused or held back exactly as if the scene had stored it at its new path.
+10. A table of renames never drops a stored value or alters one. Only paths change.
 
 ## Other rules
 - A bad stored value doesn't refuse a recall if its field is out of scope. Leaving the field out is how an engineer rescues the rest of an old scene.
@@ -19,7 +23,7 @@
 - If a scene lacks some fields, they keep their live values, even with the full scope.
 - A limit that can't be read from the type, such as `inner.gain <= limit` with a named constant, is enforced, and its refusal quotes the rule. The range that's listed, and that the refusal gives, leaves it out. So a gain of 16 can be refused beside a range that includes it.
 - If a strip's rule panics, as `where gain.abs() <= 15` does on the lowest Int, the recall panics too, and doesn't reach the later channels.
-- A stored value whose path this build doesn't have is left out, and doesn't refuse the recall. So a renamed field counts as one that was removed and one that's new.
+- A stored value whose path this build doesn't have is left out, and doesn't refuse the recall. So a renamed field counts as one that was removed and one that's new, unless the scene is put through a table of renames.
 - If the scene has no value for a variant or a List itself, it's kept whole, and anything stored below its path is reported as left out. So an array that has become a List isn't recalled.
 - A stored value of another kind refuses the recall, even a whole number for a float, since its unit may have changed too. A field may change between sizes of integer, sizes of float or numbers of decimal places, and then takes any stored value that it can hold exactly.
 - An F32 at the very end of a range may be outside it as an F64, as 0.7 is for `0.7 <= it`. It's then refused, and shown with all of its digits.
@@ -48,4 +52,13 @@
 
 ### Saving safes and scopes
 - They're saved apart from any scene, and as they were written, so a parent, a pattern, a whole channel or the full scope also covers the fields that a later build adds. Storing a scene still stores the safe fields.
-- A load fails if any path or pattern is unknown to this build, or any channel is negative. It lists them all, each safe with its channel. I can then ask on purpose to load the rest, which may be nothing.
+- A load fails if any path or pattern is unknown to this build, or any channel is negative. It lists them all, each safe with its channel. I can then ask on purpose to load the rest, which may be nothing. That leaves out a safe on a negative channel too.
+
+### Renames
+- A table lists old paths, each with a new one. Putting a scene or a stored strip through it gives another, with its values in the same order. Saved safes and scopes don't go through it.
+- A value at or below an old path moves to the same place at or below the new one, even if this build has no field there. Only whole names match, and the longest old path that covers the value is used. So renaming a path to itself keeps it out of its parent's rename.
+- A value moves just once each time. If a field has been renamed twice, both of its old paths need the latest name.
+- A value doesn't move to a path that the strip came with a value for. If two would move to one path, the earlier rename wins. The loser stays at its old path, and doesn't try a shorter rename.
+- If a variant, an optional or a List stays, so does what it holds, apart from anything that has a longer old path of its own.
+- Nothing moves in a stored strip that has a value for every one of this build's fields, and none outside them, since this build may have stored it.
+- A table is refused as unknown if a new path isn't one of this build's field paths or parent paths. It's also refused for an empty old path, a `*` anywhere in either path, or the same old path twice. The refusal names the first such path in the table.
