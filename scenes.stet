@@ -11,6 +11,7 @@ import ./core/field
 import ./core/path
 import ./core/range
 import ./core/refusal
+import ./core/renames
 import ./core/safes { check_channel, paths_on }
 import ./core/scope { keep_covered }
 import ./core/strip
@@ -33,6 +34,8 @@ pub type Safes<S: Recallable> = safes.Safes<S>
 pub type NegativeChannel = safes.NegativeChannel
 pub type StoredSafes = safes.StoredSafes
 pub type UnknownSafes = safes.UnknownSafes
+pub type Renames<S: Recallable> = renames.Renames<S>
+pub type BadRename = renames.BadRename
 pub type Value = value.Value
 pub type Refusal = refusal.Refusal
 pub type Reason = refusal.Reason
