@@ -11,7 +11,7 @@ import ./core/field
 import ./core/path
 import ./core/range
 import ./core/refusal
-import ./core/renames
+import ./core/renames { renamed }
 import ./core/safes { check_channel, paths_on }
 import ./core/scope { keep_covered }
 import ./core/strip
@@ -201,6 +201,15 @@ fn mismatches(changes: Map<Text, Value>, present: Map<Text, Value>) -> Recalled 
 
 pub fn store_scene<S: Recallable>(console: [S]) -> Scene {
   Scene { strips: console.map(live => store(live)) }
+}
+
+// Puts a stored strip through a table of renames. Only its paths change.
+pub fn rename<S: Recallable>(stored: StoredStrip, renames: Renames<S>) -> StoredStrip {
+  StoredStrip { values: renamed(stored.values, renames) }
+}
+
+pub fn rename_scene<S: Recallable>(scene: Scene, renames: Renames<S>) -> Scene {
+  Scene { strips: scene.strips.map(stored => rename(stored, renames)) }
 }
 
 // Recalls the chosen channels, which count from 0, and returns an outcome for each of the console's
