@@ -1,4 +1,5 @@
 // Where the values that older builds stored belong in this one.
+import ./path
 import ./pattern
 import ./scope { UnknownPath }
 import ./strip { Recallable }
@@ -51,9 +52,16 @@ pub fn renamed<S: Recallable>(values: Values, renames: Renames<S>) -> Values {
 fn Renames.moves(self, values: Values) -> Map<Text, Text> {
   var moved = Map<Text, Text>(), taken = Set<Text>()
   for position, covered in @paths_by_rename(values) {
+    // What a variant or a List holds stays with it, and may have been stored before it.
+    var staying = Set<Text>()
+    for at in covered {
+      if not value.is_holder(values[at]) { continue }
+      if is_taken(@destination(position, at), values, taken) { staying.add(at) }
+    }
+
     for at in covered {
       to = @destination(position, at)
-      if values.has(to) or taken.has(to) { continue }
+      if is_taken(to, values, taken) or path.is_inside_any(at, staying) { continue }
       taken.add(to)
       moved[at] = to
     }
@@ -61,6 +69,8 @@ fn Renames.moves(self, values: Values) -> Map<Text, Text> {
 
   moved
 }
+
+fn is_taken(at: Str, values: Values, taken: Set<Text>) -> Bool { values.has(at) or taken.has(at) }
 
 // The stored paths that each rename is used for, in the table's order.
 fn Renames.paths_by_rename(self, values: Values) -> List<List<Text>> {

@@ -42,6 +42,9 @@ pub fn are_same(one: Value, other: Value) -> Bool {
   }
 }
 
+// Whether it's a variant's, an optional's or a List's, whose contents are stored below its path.
+pub fn is_holder(stored: Value) -> Bool { stored is :choice(_) | :count(_) }
+
 // Each value is under its field's path.
 pub type Values = Map<Text, Value>
 

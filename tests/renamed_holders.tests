@@ -1,0 +1,74 @@
+// A variant, an optional or a List keeps what it holds, whether it moves or stays.
+import scenes { Recallable, Recalled, Renames, Scope, StoredStrip }
+import ./renamed_build { Insert, Strip, Tone }
+
+data One<T> { now: T }
+data Before<T> { before: T }
+data Both<T> { before: T, now: T }
+data Rivals<T> { later: T, before: T }
+
+const renames: List<(Str, Str)> = [("before", "now"), ("later", "now")]
+
+// A show file that was edited by hand may have its values in any order.
+fn in_any_order(stored: StoredStrip) -> StoredStrip {
+  pairs = (copy stored.values).into_list()
+  StoredStrip { values: Map.of_pairs(if each(false, true) { pairs.reversed() } else { pairs }) }
+}
+
+fn expect_whole<T: Recallable + Equal>(full: T, empty: T) {
+  table = Renames<One<T>>.of(renames)
+  expect scenes.rename(in_any_order(scenes.store(Before { before: full })), table)
+    == scenes.store(One { now: full })
+
+  both = in_any_order(scenes.store(Both { before: full, now: empty }))
+  expect scenes.rename(both, table) == both
+
+  var expected = scenes.store(One { now: empty })
+  for at, value in scenes.store(Rivals { later: full, before: empty }).values {
+    if at.starts_with("later") { expected.values[at] = value }
+  }
+
+  expect scenes.rename(in_any_order(scenes.store(Rivals { later: full, before: empty })), table)
+    == expected
+}
+
+test "a variant moves or stays whole" { expect_whole(Insert.delay(time: 250), :off) }
+
+test "so does an optional" { expect_whole<Tone?>(Tone {}, none) }
+
+test "so does a List" {
+  expect_whole<List<Insert>>([:off, :delay(time: 1), :off], [:off])
+}
+
+data Rack { first: Insert, second: Insert }
+
+test "a loser inside a record holds back only its own contents" {
+  var stored =
+    scenes.store(Before { before: Rack { first: :delay(time: 1), second: :delay(time: 2) } })
+
+  stored.values["now.first"] = :choice("off")
+  expect scenes.rename(stored, Renames<One<Rack>>.of(renames)).values.keys() == [
+    "before.first", "before.first.delay.time", "now.second", "now.second.delay.time", "now.first",
+  ]
+}
+
+test "a loser's setting doesn't fill a gap in the winner" {
+  var stored = scenes.store(Both<Insert> { before: :delay(time: 250), now: :delay(time: 1) })
+  _ = stored.values.swap_remove("now.delay.time")
+
+  var live = One<Insert> { now: :delay(time: 100) }
+  expect scenes.recall(
+    edit live,
+    scenes.rename(stored, Renames<One<Insert>>.of(renames)),
+    Scope.full(),
+  ) == Recalled { not_in_scene: ["now.delay.time"], not_in_strip: ["before", "before.delay.time"] }
+
+  expect live.now == :delay(time: 100)
+}
+
+test "a loser's setting follows a longer old path of its own" {
+  stored = scenes.store(Both<Insert> { before: :delay(time: 250), now: :off })
+  table =
+    Renames<Strip>.of([("now", "insert"), ("before", "insert"), ("before.delay.time", "gain")])
+  expect scenes.rename(stored, table).values.keys() == ["before", "gain", "insert"]
+}
