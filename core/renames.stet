@@ -9,6 +9,7 @@ import ./value { Values }
 pub type Renames<S: Recallable> {
   new_paths: Map<Text, Text>,  // By old path, in the table's order.
   longest: Size,               // The size of the longest old path.
+  fields: Set<Text>,           // The paths of this build's fields.
 }
 
 // Why a table is refused, other than for a new path that this build doesn't have.
@@ -37,15 +38,23 @@ pub fn Renames.of(renames: [(Str, Str)]) -> Renames<S> fails BadRename | Unknown
     longest = max(longest, old_path.size)
   }
 
-  Renames { new_paths, longest }
+  Renames { new_paths, longest, fields: Set.of(S.fields("", Map()).map(field => field.path)) }
 }
 
 // The same values in the same order, each at the path that the table leaves it at.
 pub fn renamed<S: Recallable>(values: Values, renames: Renames<S>) -> Values {
+  // An old path may still be in use, and what this build stored has to come back as it was.
+  if renames.is_current(values) { return values }
+
   moved = renames.moves(values)
   var after = Values()
   for at, stored in values { after[moved.get(at) else at] = stored }
   after
+}
+
+// Whether a strip has just this build's fields, and so may have been stored by it.
+fn Renames.is_current(self, values: Values) -> Bool {
+  @fields.all(field => values.has(field)) and values.all((at, _) => path.is_inside_any(at, @fields))
 }
 
 // The new path of each value that moves, by its old one.
