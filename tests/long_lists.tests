@@ -1,6 +1,6 @@
 // A recall's time has to grow with a List's length, and not with its square. At this length, the
 // square is well over a test's limit.
-import scenes { Recallable, Recalled, Safes, Scope }
+import scenes { Recallable, Recalled, Renames, Safes, Scope }
 import tasks
 
 const length = 150_000
@@ -76,4 +76,25 @@ test "a damaged path of a great many names doesn't hold up a recall with safes o
 
   report = scenes.recall_with_safes(edit live, stored, Scope.of(["*"]), safes, 0)
   expect report.not_in_strip == ["lane{names}"]
+}
+
+data OldDesk<T> { track: Lane<T> }
+
+test "a long List is as quick to rename, or to leave behind" {
+  events = List.filled(length, Event.point(Point {}))
+  renames = Renames<Lane<Event>>.of([("track.points", "points")])
+  var stored = scenes.store(OldDesk { track: Lane { points: events } })
+  expect scenes.rename(stored, renames) == scenes.store(Lane { points: events })
+
+  stored.values["points"] = :count(0)
+  expect scenes.rename(stored, renames) == stored
+}
+
+test "a damaged path of a great many names doesn't hold up a rename" {
+  var stored = scenes.store(Fader {})
+  names = ".x".repeat(2_000_000)
+  for parent in ["lane.points", "track", "pad"] { stored.values["{parent}{names}"] = :count(1) }
+
+  renamed = scenes.rename(stored, Renames<Fader>.of([("track", "lane"), ("hum", "sends.0")]))
+  expect renamed.values.keys().last_items(3) == ["lane.points{names}", "lane{names}", "pad{names}"]
 }
