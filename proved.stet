@@ -3,9 +3,11 @@
 // fields.
 import ./core/path
 import ./core/pattern
+import ./core/renames { has_just_fields, is_renaming }
 import ./core/strip
 import ./scenes {
-  OutcomeWithSafes, Recallable, Refusal, Safe, Safes, Scene, Scope, StoredStrip, UnknownPath, Value,
+  OutcomeWithSafes, Recallable, Refusal, Renames, Safe, Safes, Scene, Scope, StoredStrip,
+  UnknownPath, Value,
 }
 
 must be proved
@@ -379,6 +381,40 @@ pub fn stored_safes_load_again(safes: Safes<Strip>) -> Safes<Strip> {
   claim succeeds and every safe: Safe { result.has(safe) == safes.has(safe) }
 
   Safes<Strip>.load(safes.store())
+}
+
+pub fn a_table_is_made(written: [(Str, Str)]) -> Renames<Strip> { Renames<Strip>.of(written) }
+
+// Whatever is in the table, even an old path that this build still uses.
+pub fn the_full_scope_restores_through_a_table(
+  edit live: Strip,
+  saved: Strip,
+  table: Renames<Strip>,
+) fails Refusal {
+  claim succeeds and identical(live, saved)
+
+  stored = scenes.store(saved)
+  prove strip.adds_every_field<Strip>(Map(), stored.values, "")
+  prove strip.adds_only_fields<Strip>(Map(), stored.values, "")
+  proof a_stored_strip_has_just_its_fields<Strip>(stored.values)
+  renamed = scenes.rename(stored, table)
+  prove identical(renamed, stored)
+  _ = scenes.recall(edit live, renamed, Scope.full())
+}
+
+proof fn a_stored_strip_has_just_its_fields<S: Recallable>(values: Map<Text, Value>) {
+  require strip.adds_every_field<S>(Map(), values, ""), strip.adds_only_fields<S>(Map(), values, "")
+
+  claim has_just_fields<S>(values)
+}
+
+// No channel is lost, or takes another's values.
+pub fn each_channel_is_renamed(scene: Scene, table: Renames<Strip>) -> Scene {
+  claim result.strips.size == scene.strips.size and every channel, stored in result.strips {
+    is_renaming(scene.strips[channel].values, stored.values, table)
+  }
+
+  scenes.rename_scene(scene, table)
 }
 
 inline spec fn recalls<S: Recallable>(after: S, before: S, changes: Map<Text, Value>) -> Bool {

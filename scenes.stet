@@ -11,7 +11,7 @@ import ./core/field
 import ./core/path
 import ./core/range
 import ./core/refusal
-import ./core/renames { renamed }
+import ./core/renames { has_just_fields, is_renaming, renamed }
 import ./core/safes { check_channel, paths_on }
 import ./core/scope { keep_covered }
 import ./core/strip
@@ -205,6 +205,9 @@ pub fn store_scene<S: Recallable>(console: [S]) -> Scene {
 
 // Puts a stored strip through a table of renames. Only its paths change.
 pub fn rename<S: Recallable>(stored: StoredStrip, renames: Renames<S>) -> StoredStrip {
+  claim is_renaming(stored.values, result.values, renames)
+  claim if has_just_fields<S>(stored.values) { identical(result, stored) }
+
   StoredStrip { values: renamed(stored.values, renames) }
 }
 

@@ -11,6 +11,8 @@ pub type Renames<S: Recallable> {
   longest: Size,               // The size of the longest old path.
   fields: Set<Text>,           // The paths of this build's fields.
 }
+  claim every old_path, _ in @new_paths { old_path.size <= @longest }
+  claim every at: Text { @fields.has(at) == S.has_field("", at) }
 
 // Why a table is refused, other than for a new path that this build doesn't have.
 pub type BadRename = empty_old_path | has_star(path: Text) | repeated(path: Text)
@@ -27,6 +29,20 @@ BadRename is Shown {
 
 // Each rename is an old path and then a new one, which is a field's path or a parent's.
 pub fn Renames.of(renames: [(Str, Str)]) -> Renames<S> fails BadRename | UnknownPath {
+  claim succeeds == every position, (from, to) in renames {
+    from != ""
+      and not from.has('*')
+      and not to.has('*')
+      and pattern.is_named<S>(to)
+      and every earlier in 0..position { renames[earlier].0 != from }
+  }
+
+  claim if succeeds {
+    result.new_paths.size == renames.size and every position, (from, to) in renames {
+      result.new_paths.key_at(position) == from and result.new_paths.value_at(position) == to
+    }
+  }
+
   var new_paths = Map<Text, Text>(), longest: Size = 0
   for (old_path, new_path) in renames {
     if old_path.is_empty() { fail BadRename.empty_old_path }
@@ -43,24 +59,47 @@ pub fn Renames.of(renames: [(Str, Str)]) -> Renames<S> fails BadRename | Unknown
 
 // The same values in the same order, each at the path that the table leaves it at.
 pub fn renamed<S: Recallable>(values: Values, renames: Renames<S>) -> Values {
+  claim is_renaming(values, result, renames)
+  claim if has_just_fields<S>(values) { identical(result, values) }
+
   // An old path may still be in use, and what this build stored has to come back as it was.
   if renames.is_current(values) { return values }
 
   moved = renames.moves(values)
   var after = Values()
-  for at, stored in values { after[moved.get(at) else at] = stored }
+  for index in 0..values.size {
+    invariant after.size == index and every done in 0..index {
+      after.key_at(done) == (moved.get(values.key_at(done)) else values.key_at(done))
+        and identical(after.value_at(done), values.value_at(done))
+    }
+
+    at = values.key_at(index)
+    to = moved.get(at) else at
+    prove every done in 0..index { after.key_at(done) != to }
+    after[to] = values.value_at(index)
+  }
+
   after
 }
 
 // Whether a strip has just this build's fields, and so may have been stored by it.
 fn Renames.is_current(self, values: Values) -> Bool {
+  claim result == has_just_fields<S>(values)
+
   @fields.all(field => values.has(field)) and values.all((at, _) => path.is_inside_any(at, @fields))
 }
 
 // The new path of each value that moves, by its old one.
 fn Renames.moves(self, values: Values) -> Map<Text, Text> {
+  claim every at, to in result { @leads(at, to) and not values.has(to) }
+  claim every at, to in result {
+    every other, other_to in result { other == at or other_to != to }
+  }
+
   var moved = Map<Text, Text>(), taken = Set<Text>()
   for position, covered in @paths_by_rename(values) {
+    invariant are_apart(moved, taken)
+
     // What a variant or a List holds stays with it, and may have been stored before it.
     var staying = Set<Text>()
     for at in covered {
@@ -69,6 +108,8 @@ fn Renames.moves(self, values: Values) -> Map<Text, Text> {
     }
 
     for at in covered {
+      invariant are_apart(moved, taken)
+
       to = @destination(position, at)
       if is_taken(to, values, taken) or path.is_inside_any(at, staying) { continue }
       taken.add(to)
@@ -83,8 +124,21 @@ fn is_taken(at: Str, values: Values, taken: Set<Text>) -> Bool { values.has(at) 
 
 // The stored paths that each rename is used for, in the table's order.
 fn Renames.paths_by_rename(self, values: Values) -> List<List<Text>> {
+  claim result.size == @new_paths.size and every position, covered in result {
+    every at: Text {
+      covered.has(at) == (values.has(at) and @is_used_for(position, at))
+    }
+  }
+
   var paths = List.filled(@new_paths.size, List<Text>())
   for at, _ in values {
+    invariant paths.size == @new_paths.size and every position, covered in paths {
+      every done: Text {
+        covered.has(done)
+          == (values.has(done) and not _rest.has(done) and @is_used_for(position, done))
+      }
+    }
+
     if @find(at) is some(position) { paths[position].push(at) }
   }
 
@@ -93,8 +147,14 @@ fn Renames.paths_by_rename(self, values: Values) -> List<List<Text>> {
 
 // The position of the rename with the longest old path that covers a path.
 fn Renames.find(self, at: Str) -> Int? {
+  claim every position: Int { (result == position) == @is_used_for(position, at) }
+
   // Looking up each of a damaged path's parents could take the square of its size.
-  for end in reverse 0..=min(at.size, @longest) {
+  for end in reverse 0..min(at.size, @longest) + 1 {
+    invariant every old_path, _ in @new_paths {
+      not path.within(at, old_path) or old_path.size < end
+    }
+
     if end < at.size and at[end] != '.' { continue }
     if @new_paths.position(at[..end]) is some(position) { return position }
   }
@@ -103,5 +163,49 @@ fn Renames.find(self, at: Str) -> Int? {
 }
 
 fn Renames.destination(self, position: Int, at: Str) -> Text {
+  proved require @is_used_for(position, at)
+  claim @leads(at, result)
+
   @new_paths.value_at(position) + at[@new_paths.key_at(position).size..]
+}
+
+// Whether a rename has the longest old path of those that cover a path.
+spec fn Renames.is_used_for(self, position: Int, at: Str) -> Bool {
+  0 <= position < @new_paths.size
+    and path.within(at, @new_paths.key_at(position))
+    and every other, _ in @new_paths {
+      not path.within(at, other) or other.size <= @new_paths.key_at(position).size
+    }
+}
+
+// Whether the table would move a value from one path to another, if nothing were in its way.
+pub spec fn Renames.leads(self, at: Str, to: Str) -> Bool {
+  opaque
+  any position in 0..@new_paths.size {
+    @is_used_for(position, at)
+      and to == @new_paths.value_at(position) + at[@new_paths.key_at(position).size..]
+  }
+}
+
+// Each value keeps its place in the order, and either its path or the one that the table leads to.
+pub spec fn is_renaming<S: Recallable>(before: Values, after: Values, renames: Renames<S>) -> Bool {
+  after.size == before.size and every index in 0..before.size {
+    at = before.key_at(index)
+    to = after.key_at(index)
+    identical(after.value_at(index), before.value_at(index))
+      and (to == at or renames.leads(at, to) and not before.has(to))
+  }
+}
+
+pub spec fn has_just_fields<S: Recallable>(values: Values) -> Bool {
+  opaque
+  (every at: Text { not S.has_field("", at) or values.has(at) }) and every at, _ in values {
+    any owner: Text { S.has_field("", owner) and path.inside(at, owner) }
+  }
+}
+
+spec fn are_apart(moved: Map<Text, Text>, taken: Set<Text>) -> Bool {
+  every at, to in moved {
+    taken.has(to) and every other, other_to in moved { other == at or other_to != to }
+  }
 }
