@@ -100,27 +100,24 @@ fn Renames.moves(self, values: Values) -> Map<Text, Text> {
   for position, covered in @paths_by_rename(values) {
     invariant are_apart(moved, taken)
 
-    // What a variant or a List holds stays with it, and may have been stored before it.
-    var staying = Set<Text>()
-    for at in covered {
-      if not value.is_holder(values[at]) { continue }
-      if is_taken(@destination(position, at), values, taken) { staying.add(at) }
-    }
-
-    for at in covered {
+    // What a variant or a List holds stays with it. In this order, it comes straight after it.
+    var staying: Text? = none
+    for at in covered.sorted_by(each => each + ".") {
       invariant are_apart(moved, taken)
 
+      if staying is some(holder) and path.is_within(at, holder) { continue }
+
       to = @destination(position, at)
-      if is_taken(to, values, taken) or path.is_inside_any(at, staying) { continue }
-      taken.add(to)
-      moved[at] = to
+      if not values.has(to) and taken.add(to) {
+        moved[at] = to
+      } else if value.is_holder(values[at]) {
+        staying = at
+      }
     }
   }
 
   moved
 }
-
-fn is_taken(at: Str, values: Values, taken: Set<Text>) -> Bool { values.has(at) or taken.has(at) }
 
 // The stored paths that each rename is used for, in the table's order.
 fn Renames.paths_by_rename(self, values: Values) -> List<List<Text>> {

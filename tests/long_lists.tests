@@ -98,3 +98,14 @@ test "a damaged path of a great many names doesn't hold up a rename" {
   renamed = scenes.rename(stored, Renames<Fader>.of([("track", "lane"), ("hum", "sends.0")]))
   expect renamed.values.keys().last_items(3) == ["lane.points{names}", "lane{names}", "pad{names}"]
 }
+
+test "nor do a great many long paths that can't move" {
+  var stored = scenes.store(Fader {})
+  long = "x".repeat(300)
+  for index in 0..60_000 {
+    for parent in ["track", "lane"] { stored.values["{parent}.{long}{index}"] = :count(1) }
+    stored.values["track.{long}{index}.0"] = :whole(1)
+  }
+
+  expect scenes.rename(stored, Renames<Fader>.of([("track", "lane")])) == stored
+}

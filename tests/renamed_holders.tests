@@ -72,3 +72,9 @@ test "a loser's setting follows a longer old path of its own" {
     Renames<Strip>.of([("now", "insert"), ("before", "insert"), ("before.delay.time", "gain")])
   expect scenes.rename(stored, table).values.keys() == ["before", "gain", "insert"]
 }
+
+test "a damaged path that sorts between a loser and its contents doesn't part them" {
+  var stored = scenes.store(Before { before: Rack { first: :delay(time: 1), second: :off } })
+  for at in ["before.first-", "now.first", "now.first-"] { stored.values[at] = :choice("off") }
+  expect scenes.rename(stored, Renames<One<Rack>>.of(renames)).values.has("before.first.delay.time")
+}
