@@ -83,6 +83,37 @@ fn main() {
 
 `set`, `clear`, `is_safe` and `recall_with_safes` fail with `NegativeChannel` if they're given one. A safe can get a strip refused, if keeping one field would break a rule about several, such as `low < high`.
 
+## Renames
+When a build renames or moves a field, write that down once in a table, and put every scene that you open through it. With the same Strip:
+
+```stet
+import desk/scenes { Renames, Scope }
+
+data OldStrip { mic_gain: u8 = 40, tone: Equaliser = Equaliser {}, fader: F64 = -6.0 }
+
+fn main() {
+  renames = Renames<Strip>.of([("mic_gain", "preamp"), ("tone", "eq")])
+
+  var older = OldStrip {}
+  older.tone.bands[2].gain = 4
+  scene = scenes.rename_scene(scenes.store_scene([older]), renames)
+
+  var console = [Strip {}]
+  _ = scenes.recall_scene(edit console, scene, [0], Scope.full())
+  Console.print("{console[0].preamp} {console[0].eq.bands[2].gain} {console[0].fader}")  // 40 4 -6
+}
+```
+
+| Call | What it does |
+|-|-|
+| `Renames<S>.of(renames)` | Makes a table from pairs of an old path and a new one. It fails with `UnknownPath` if a new path isn't a field's or a parent's, and with `BadRename` for an empty old path, a `*`, or the same old path twice. |
+| `rename(stored, renames)`, `rename_scene(scene, renames)` | Return a new `StoredStrip` or `Scene`, to recall or save like any other. Scopes, safes, reports and refusals then use the new paths. |
+
+- A value at or below an old path moves to the same place at or below the new one. The longest old path that covers it is used, and it moves just once. So if you rename a field again, change its earlier rename to the latest name too.
+- A value stays at its old path if the strip came with one at the new path, or if an earlier rename moves one there. What a variant, an optional or a List holds stays with it.
+- A strip that has just this build's fields is left as it is, since this build may have stored it. So a table can't swap two fields.
+- If your build still uses a path at or below an old one, rename that path to itself, so that it stays put in other builds' scenes too. For example, list `("gain.level", "gain.level")` with `("gain", "gain.level")`.
+
 ## What a strip can hold
 - Integers, floats, Decimals, Durations, Bools and Text, and refined or distinct types over them.
 - Records, tuples and arrays, to any depth. Each of their fields has its own path. An array needs at least one item.
@@ -102,7 +133,7 @@ A rule is run on stored values that may be damaged, so if it panics, the recall 
 The module that calls the package has to be able to name all of the strip's types, so make them `pub` if they're in another. A record with private fields opts in with `pub Strip is scenes.Recallable { may read, build }`. It can't `skip` a field, so leave meters and the like out of the scope instead.
 
 ## What's proved
-The proofs are for the strip in proved.stet, which has every shape of field. They cover any live strip, stored strip, scope and safes, for calls that return.
+The proofs are for the strip in proved.stet, which has every shape of field. They cover any live strip, stored strip, scope, safes and table of renames, for calls that return.
 - A field that's out of scope, or that the scene has no value for, stays exactly as it was. So does a variant, an optional or a List, with all that it holds.
 - A recalled field has exactly the stored value, so one that's out of range is refused. A refused recall changes nothing.
 - A recall is refused only if no valid strip has the values that it asks for.
@@ -116,6 +147,9 @@ The proofs are for the strip in proved.stet, which has every shape of field. The
 - A recall with safes leaves the same strip as one whose scope covers the same stored values less the safe ones, and is refused just if that one is. A wholly safe channel is never refused.
 - Setting or clearing a safe affects no other. Setting one is refused just if its channel is negative, or its path fits nothing.
 - Loading safes or a scope gives just what was stored, or fails with a list of just those that this build can't use. `load_rest` gives just the others.
+- A table of renames is accepted just if each new path is a field's or a parent's, no path has a `*`, and no old path is empty or repeated.
+- A table keeps every stored value, unaltered, on its channel and in its order. Each is at its old path, or where its longest old path leads, and never at another that the strip came with. The result is an ordinary stored strip, so a value that has moved is recalled like any other. That a value does move when it should is only tested.
+- Storing a strip, putting it through any table and recalling it with the full scope gives back that strip.
 
 Your own strip runs the same code, and your claims can say `safes.covers(channel, field)` for `is_safe`. If a claim of yours relies on these, or a record in your strip has one, they're proved again for your strip's type. test/importer_proofs.sh does that for a record of 33 fields, with and without safes. It hasn't worked for one of 44, so group a wider one into sections.
 
@@ -124,9 +158,10 @@ These are only tested:
 - The ranges that are listed and named, and that they're the ones enforced. Most forms of range are read from the rule's source. That reading never decides whether a value fits, so a slip in it can't let a bad value in.
 - Which field a refusal blames and why, and the lists `not_in_scene` and `not_in_strip`. Recalls of damaged scenes are compared with two plain models, one of which has optionals, Lists and variants that hold values.
 - With safes, those lists, `held_back`, and that a refusal is the same one as with a scope that was made by hand. Recalls of damaged scenes, with paths that the strip lacks too, are compared with recalls by such scopes.
+- Which values a table moves and which stay, against a plain model, and which path a bad table's refusal names.
 - That ten safes on each of 128 channels of 290 fields make a full recall take at most three times as long (test/safes_speed.sh). It takes about twice as long.
 - The order of `paths` and of the safes that are listed, each field's kind, `parent_paths`, and saving scenes, safes and scopes as JSON or bytes.
 - That a strip doesn't build if it has a skipped field, an empty array, a List whose items have no fields, a Map or a Set (test/refused_strips.sh).
-- That a List with a huge, damaged count is refused at once, and that a List of 150,000 records is recalled in good time.
+- That a List with a huge, damaged count is refused at once, and that a List of 150,000 records is recalled or renamed in good time.
 
 That no two stored values share a path, including those inside a variant or a List, is checked on every store and recall.
