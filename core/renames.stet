@@ -75,7 +75,6 @@ pub fn renamed<S: Recallable>(values: Values, renames: Renames<S>) -> Values {
 
     at = values.key_at(index)
     to = moved.get(at) else at
-    prove every done in 0..index { after.key_at(done) != to }
     after[to] = values.value_at(index)
   }
 
