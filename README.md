@@ -133,28 +133,39 @@ A rule is run on stored values that may be damaged, so if it panics, the recall 
 The module that calls the package has to be able to name all of the strip's types, so make them `pub` if they're in another. A record with private fields opts in with `pub Strip is scenes.Recallable { may read, build }`. It can't `skip` a field, so leave meters and the like out of the scope instead.
 
 ## What's proved
-The proofs are for the strip in proved.stet, which has every shape of field. They cover any live strip, stored strip, scope, safes and table of renames, for calls that return.
-- A field that's out of scope, or that the scene has no value for, stays exactly as it was. So does a variant, an optional or a List, with all that it holds.
+The proofs are for the strip in proved.stet, which has records, an array, a tuple, variants, an optional and a List. They cover any live strip, stored strip, scope, safes and table of renames. They say nothing of a call that panics, as a recall does if one of your rules does. A variant, an optional or a List counts as one field, with all that it holds.
+
+Recalls:
+- A field stays exactly as it was if it's out of scope, or if the scene has no value for it.
 - A recalled field has exactly the stored value, so one that's out of range is refused. A refused recall changes nothing.
-- A recall is refused only if no valid strip has the values that it asks for.
+- A recall is refused only if the stored values that are in scope, with the live ones for the rest, don't make a valid strip.
 - If a refusal quotes a stored value, that value is in scope and is stored at the path that's named. That it's the value at fault is only tested.
 - Storing a strip and recalling it with the full scope gives back that strip. So does a scope of all the paths that `paths` lists.
-- `paths` lists each field once, and none is below another. `store` gives a value for each of them, and anything else that it gives is below one.
-- `Scope.of` accepts a path just if a listed path is at or below it. The scope covers the paths that it was given and the paths below them, and no others. That includes every field that's derived below a parent.
-- A pattern stands for just the field paths and parent paths that it fits, name by name, and is accepted just if there's one.
 - A scene holds each channel in its own place. Each chosen channel is recalled or refused by itself, and the others don't change.
-- A field that's safe on a channel is never changed by a recall that's given those safes, of one strip or of a scene. A field is safe just if a safe that's set covers it on that channel.
-- A recall with safes leaves the same strip as one whose scope covers the same stored values less the safe ones, and is refused just if that one is. A wholly safe channel is never refused.
-- Setting or clearing a safe affects no other. Setting one is refused just if its channel is negative, or its path fits nothing.
-- Loading safes or a scope gives just what was stored, or fails with a list of just those that this build can't use. `load_rest` gives just the others.
-- A table of renames is accepted just if each new path is a field's or a parent's, no path has a `*`, and no old path is empty or repeated.
-- A table keeps every stored value, unaltered, on its channel and in its order. Each is at its old path, or where its longest old path leads, and never at another that the strip came with. The result is an ordinary stored strip, so a value that has moved is recalled like any other. That a value does move when it should is only tested.
-- Storing a strip, putting it through any table and recalling it with the full scope gives back that strip.
+
+Paths and scopes:
+- `paths` lists each field once, and none is below another. `store` gives a value for each of them, and stores nothing outside them.
+- `Scope.of` accepts exactly the paths of fields and of their parents. The scope covers the paths that it was given and every field below them, and nothing else.
+- A pattern stands for exactly the field paths and parent paths that it fits, name by name. It's refused only if there are none.
+
+Safes:
+- A field that's safe on a channel is never changed by a recall that's given those safes, of one strip or of a scene. A field is safe if a safe covers it on that channel, and not otherwise.
+- A recall with safes leaves the same strip as if you had left what's safe out of the scope, and is refused in the same cases. A wholly safe channel is never refused.
+- Setting or clearing a safe affects no other. Setting one is refused if its channel is negative or its path fits nothing, and not otherwise.
+- Loading safes or a scope gives exactly what was stored, or fails and lists exactly those that this build can't use. `load_rest` gives all of the others.
+
+Renames:
+- A table is accepted if each new path is a field's or a parent's, no path has a `*`, and no old path is empty or repeated. Any other is refused.
+- A table keeps every stored value, unaltered, on its channel and in its order.
+- Each value either stays at its old path, or moves by the rename with the longest old path that covers it. It never moves to a path that the strip came with. Which values move and which stay is only tested.
+- A renamed strip is an ordinary stored strip, so a value that has moved is recalled like any other.
+- If this build stores a strip, putting it through any table and recalling it with the full scope gives back that strip. That doesn't extend to an older scene that was renamed and then saved, whose values may move again the next time.
 
 Your own strip runs the same code, and your claims can say `safes.covers(channel, field)` for `is_safe`. If a claim of yours relies on these, or a record in your strip has one, they're proved again for your strip's type. test/importer_proofs.sh does that for a record of 33 fields, with and without safes. It hasn't worked for one of 44, so group a wider one into sections.
 
 ## What's tested or checked
 These are only tested:
+- How a setting is written as a stored value, such as a Duration in microseconds. The proofs show that storing and recalling agree on it.
 - The ranges that are listed and named, and that they're the ones enforced. Most forms of range are read from the rule's source. That reading never decides whether a value fits, so a slip in it can't let a bad value in.
 - Which field a refusal blames and why, and the lists `not_in_scene` and `not_in_strip`. Recalls of damaged scenes are compared with two plain models, one of which has optionals, Lists and variants that hold values.
 - With safes, those lists, `held_back`, and that a refusal is the same one as with a scope that was made by hand. Recalls of damaged scenes, with paths that the strip lacks too, are compared with recalls by such scopes.
