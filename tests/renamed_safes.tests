@@ -9,7 +9,7 @@ data Strip { preamp: Preamp = Preamp {}, phantom: Bool = false, trim: Int = 0, f
 
 const usual: List<(Str, Str)> = [("preamp.phantom", "phantom"), ("mic_trim", "trim")]
 
-fn opened<S: Recallable>(saved: [Safe], _renames: [(Str, Str)]) -> Safes<S> {
+pub fn opened<S: Recallable>(saved: [Safe], _renames: [(Str, Str)]) -> Safes<S> {
   Safes<S>.load(StoredSafes { safes: saved })
 }
 
