@@ -16,6 +16,7 @@
 8. Everything else is recalled or refused exactly as if I had left the safe fields out of the scope myself.
 9. A value that a table of renames has moved is recalled, refused or held back exactly as if the scene had stored it at its new path.
 10. A table of renames never drops a stored value or alters one. Only paths change.
+11. A rename never takes a field out from under a saved safe that has been through the same table.
 
 ## Other rules
 - A bad stored value doesn't refuse a recall if its field is out of scope. Leaving the field out is how an engineer rescues the rest of an old scene.
@@ -55,10 +56,15 @@
 - A load fails if any path or pattern is unknown to this build, or any channel is negative. It lists them all, each safe with its channel. I can then ask on purpose to load the rest, which may be nothing. That leaves out a safe on a negative channel too.
 
 ### Renames
-- A table lists old paths, each with a new one. Putting a scene or a stored strip through it gives another, with its values in the same order. Saved safes and scopes don't go through it.
+- A table lists old paths, each with a new one. Putting a scene or a stored strip through it gives another, with its values in the same order. Saved scopes don't go through it.
 - A value at or below an old path moves to the same place at or below the new one, even if this build has no field there. Only whole names match, and the longest old path that covers the value is used. So renaming a path to itself keeps it out of its parent's rename.
 - A value moves just once each time. If a field has been renamed twice, both of its old paths need the latest name.
 - A value doesn't move to a path that the strip came with a value for. If two would move to one path, the earlier rename wins. The loser stays at its old path, and doesn't try a shorter rename.
 - If a variant, an optional or a List stays, so does what it holds, apart from anything that has a longer old path of its own.
 - Nothing moves in a stored strip that has a value for every one of this build's fields, and none outside them, since this build may have stored it.
 - A table is refused as unknown if a new path isn't one of this build's field paths or parent paths. It's also refused for an empty old path, a `*` anywhere in either path, or the same old path twice. The refusal names the first such path in the table.
+
+### Saved safes through a table
+- A field is then safe on a channel just if a saved safe covers it there, by its own path or by an old path that the table leads to it. In an old path, `*` fits any name.
+- Each safe is followed in the list by those for its fields that moved, and is left out if they're all that it covers. They're written as a parent or a pattern where that covers just those fields, as `tone.bands.*.gain` is for `eq.*.gain`, and otherwise field by field. Each is then cleared by itself.
+- A safe that covers nothing either way, or whose channel is negative, stays as it was written, and fails the load.

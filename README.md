@@ -84,10 +84,10 @@ fn main() {
 `set`, `clear`, `is_safe` and `recall_with_safes` fail with `NegativeChannel` if they're given one. A safe can get a strip refused, if keeping one field would break a rule about several, such as `low < high`.
 
 ## Renames
-When a build renames or moves a field, write that down once in a table, and put every scene that you open through it. With the same Strip:
+When a build renames or moves a field, write that down once in a table, and put every scene and all the saved safes that you open through it. With the same Strip:
 
 ```stet
-import desk/scenes { Renames, Scope }
+import desk/scenes { Renames, Safes, Scope, StoredSafes }
 
 data OldStrip { mic_gain: u8 = 40, tone: Equaliser = Equaliser {}, fader: F64 = -6.0 }
 
@@ -98,9 +98,13 @@ fn main() {
   older.tone.bands[2].gain = 4
   scene = scenes.rename_scene(scenes.store_scene([older]), renames)
 
+  // The older build saved these with the show.
+  saved = StoredSafes { safes: [:every_channel("mic_gain")] }
+  safes = Safes<Strip>.load(scenes.rename_safes(saved, renames))
+
   var console = [Strip {}]
-  _ = scenes.recall_scene(edit console, scene, [0], Scope.full())
-  Console.print("{console[0].preamp} {console[0].eq.bands[2].gain} {console[0].fader}")  // 40 4 -6
+  _ = scenes.recall_scene_with_safes(edit console, scene, [0], Scope.full(), safes)
+  Console.print("{console[0].preamp} {console[0].eq.bands[2].gain} {console[0].fader}")  // 20 4 -6
 }
 ```
 
@@ -108,11 +112,16 @@ fn main() {
 |-|-|
 | `Renames<S>.of(renames)` | Makes a table from pairs of an old path and a new one. It fails with `UnknownPath` if a new path isn't a field's or a parent's, and with `BadRename` for an empty old path, a `*`, or the same old path twice. |
 | `rename(stored, renames)`, `rename_scene(scene, renames)` | Return a new `StoredStrip` or `Scene`, to recall or save like any other. Scopes, safes, reports and refusals then use the new paths. |
+| `rename_safes(stored, renames)` | Returns a new `StoredSafes`, to load like any other. A field is then safe on a channel if a saved safe covers it there, by its own path or by an old path that the table leads to it. A safe that still covers nothing fails the load. |
 
 - A value at or below an old path moves to the same place at or below the new one. The longest old path that covers it is used, and it moves just once. So if you rename a field again, change its earlier rename to the latest name too.
 - A value stays at its old path if the strip came with one at the new path, or if an earlier rename moves one there. What a variant, an optional or a List holds stays with it.
 - A strip that has just this build's fields is left as it is, since this build may have stored it. So a table can't swap two fields.
 - If your build still uses a path at or below an old one, rename that path to itself, so that it stays put in other builds' scenes too. For example, list `("gain.level", "gain.level")` with `("gain", "gain.level")`.
+
+Saved safes that skip the table may load without complaint and protect less: `preamp` doesn't cover a `preamp.phantom` that's now `phantom`. Through the table, there are two limits:
+- They may protect more than was meant, since a show doesn't say which build saved it. With `preamp.phantom` to `phantom`, a `preamp` that this build saved makes `phantom` safe too.
+- A pattern can stop covering a record that became optional, since it never picks out part of one. If `comp` does, `*.gain` no longer covers its gain, and still loads if it fits another field. Make `comp` itself safe.
 
 ## What a strip can hold
 - Integers, floats, Decimals, Durations, Bools and Text, and refined or distinct types over them.

@@ -12,7 +12,7 @@ import ./core/path
 import ./core/range
 import ./core/refusal
 import ./core/renames { has_just_fields, is_renaming, renamed }
-import ./core/safes { check_channel, paths_on }
+import ./core/safes { check_channel, follow, paths_on }
 import ./core/scope { keep_covered }
 import ./core/strip
 import ./core/value
@@ -213,6 +213,12 @@ pub fn rename<S: Recallable>(stored: StoredStrip, renames: Renames<S>) -> Stored
 
 pub fn rename_scene<S: Recallable>(scene: Scene, renames: Renames<S>) -> Scene {
   Scene { strips: scene.strips.map(stored => rename(stored, renames)) }
+}
+
+// Puts saved safes through a table of renames, before they're loaded. A field is then safe wherever
+// one of them covers it, by its own path or by an old path that the table leads to it.
+pub fn rename_safes<S: Recallable>(stored: StoredSafes, renames: Renames<S>) -> StoredSafes {
+  follow(stored, renames)
 }
 
 // Recalls the chosen channels, which count from 0, and returns an outcome for each of the console's

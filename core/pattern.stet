@@ -37,6 +37,17 @@ pub fn covers<S: Recallable>(chosen: Str, field: Str) -> Bool {
   picks<S>(chosen, field)
 }
 
+// The same for a path that another build had. Its fields aren't known, so a `*` fits any name.
+pub fn covers_old(chosen: Str, at: Str) -> Bool {
+  if not chosen.has('*') { return path.is_within(at, chosen) }
+
+  for end, byte in at.bytes {
+    if byte == '.' and fits(at[..end], chosen) { return true }
+  }
+
+  fits(at, chosen)
+}
+
 fn picks<S: Recallable>(pattern: Str, at: Str) -> Bool {
   claim result == is_fitted<S>(pattern, at)
 

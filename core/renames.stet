@@ -165,6 +165,62 @@ fn Renames.destination(self, position: Int, at: Str) -> Text {
   @new_paths.value_at(position) + at[@new_paths.key_at(position).size..]
 }
 
+// For each path or pattern, those that cover the other fields that it covered by their old paths.
+pub fn successors<S: Recallable>(chosen: Set<Text>, renames: Renames<S>) -> Map<Text, List<Text>> {
+  sources = List.filled_by(renames.new_paths.size, position => renames.sources(position))
+
+  var found = Map<Text, List<Text>>()
+  for each in chosen {
+    var paths = List<Text>()
+    for position, old_paths in sources {
+      fields = old_paths.filter(
+        (field, at) => pattern.covers_old(each, at) and not pattern.covers<S>(each, field)
+      )
+
+      if not fields.is_empty() {
+        paths.append(renames.cover(fields, renames.respelled(position, each)))
+      }
+    }
+
+    found[each] = paths
+  }
+
+  found
+}
+
+// The old path that a rename leads to each field at or below its new path, by that field.
+fn Renames.sources(self, position: Int) -> Map<Text, Text> {
+  (old_path, new_path) = (@new_paths.key_at(position), @new_paths.value_at(position))
+
+  var found = Map<Text, Text>()
+  for field in @fields {
+    if not path.is_within(field, new_path) { continue }
+
+    at = old_path + field[new_path.size..]
+    if @find(at) == position { found[field] = at }
+  }
+
+  found
+}
+
+// A path or a pattern, with a rename's new path in place of the names that fit its old one.
+fn Renames.respelled(self, position: Int, chosen: Str) -> Text {
+  depth = @new_paths.key_at(position).split('.').count()
+  var respelled = copy @new_paths.value_at(position)
+  for index, name in chosen.split('.') {
+    if index >= depth { respelled.add(".{name}") }
+  }
+
+  respelled
+}
+
+// A parent or a pattern also covers what a later build adds, so it's used if it covers just these
+// fields.
+fn Renames.cover(self, fields: Map<Text, Text>, whole: Str) -> List<Text> {
+  is_exact = @fields.all(field => pattern.covers<S>(whole, field) == fields.has(field))
+  if is_exact { [Text(whole)] } else { fields.keys() }
+}
+
 // Whether a rename has the longest old path of those that cover a path.
 spec fn Renames.is_used_for(self, position: Int, at: Str) -> Bool {
   0 <= position < @new_paths.size

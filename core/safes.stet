@@ -3,6 +3,7 @@ import bytes { Bytes }
 import json { Json }
 import ./path
 import ./pattern
+import ./renames { Renames, successors }
 import ./scope { UnknownPath }
 import ./strip { Recallable }
 
@@ -42,6 +43,10 @@ pub fn Safe.path(self) -> Str? {
 }
 
 fn Safe.is_on(self, channel: Int) -> Bool { (@channel() else channel) == channel }
+
+fn Safe.with_path(self, chosen: Str) -> Safe {
+  if @channel() is some(channel) { :one_channel(channel, chosen) } else { :every_channel(chosen) }
+}
 
 // What one safe means.
 pub spec fn protects<S: Recallable>(safe: Safe, channel: Int, field: Str) -> Bool {
@@ -202,6 +207,23 @@ UnknownSafes is Shown {
 }
 
 pub fn Safes.store(self) -> StoredSafes { StoredSafes { safes: @list() } }
+
+// Each safe, and then those for the fields that the table has moved from under it.
+pub fn follow<S: Recallable>(stored: StoredSafes, renames: Renames<S>) -> StoredSafes {
+  // A show often has the same path on every channel, so each is only followed once.
+  moved =
+    successors(Set.of(stored.safes.filter_map(safe => safe.path().map(at => Text(at)))), renames)
+  StoredSafes { safes: stored.safes.flat_map(safe => followed<S>(safe, moved)) }
+}
+
+// A safe that can't be used stays as it was written, for the load to list.
+fn followed<S: Recallable>(safe: Safe, moved: Map<Text, List<Text>>) -> List<Safe> {
+  chosen = safe.path() else return [safe]
+  if moved[chosen].is_empty() or safe.channel() is some(channel) and channel < 0 { return [safe] }
+
+  others = moved[chosen].map(at => safe.with_path(at))
+  if pattern.is_known<S>(chosen) { [safe] + others } else { others }
+}
 
 pub fn Safes.load(stored: StoredSafes) -> Safes<S> fails UnknownSafes {
   claim succeeds == every safe in stored.safes { is_valid<S>(safe) }

@@ -1,6 +1,6 @@
 // A recall's time has to grow with a List's length, and not with its square. At this length, the
 // square is well over a test's limit.
-import scenes { Recallable, Recalled, Renames, Safes, Scope }
+import scenes { Recallable, Recalled, Renames, Safe, Safes, Scope, StoredSafes }
 import tasks
 
 const length = 150_000
@@ -108,4 +108,20 @@ test "nor do a great many long paths that can't move" {
   }
 
   expect scenes.rename(stored, Renames<Fader>.of([("track", "lane")])) == stored
+}
+
+data Wide { sends: [Point; 500] }
+
+test "a safe for each field of each channel is quick to put through a table" {
+  pairs = scenes.paths<Wide>().map(field => ("old_{field}", field))
+  var saved = List<Safe>(), expected = List<Safe>()
+  for channel in 0..128 {
+    for (old_path, field) in pairs {
+      saved.push(:one_channel(channel, old_path))
+      expected.push(:one_channel(channel, field))
+    }
+  }
+
+  table = Renames<Wide>.of(pairs.map(((from, to)) => (from[..], to[..])))
+  expect scenes.rename_safes(StoredSafes { safes: saved }, table).safes == expected
 }

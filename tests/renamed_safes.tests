@@ -1,5 +1,8 @@
 // A show's saved safes are opened by a build that has moved their fields.
-import scenes { Recallable, RecalledWithSafes, Renames, Safe, Safes, Scope, StoredSafes }
+import json
+import scenes {
+  Recallable, RecalledWithSafes, Renames, Safe, Safes, Scope, StoredSafes, UnknownSafes,
+}
 
 data OldPreamp { gain: Int = 40, phantom: Bool = true }
 data OldStrip { preamp: OldPreamp = OldPreamp {}, mic_trim: Int = 3, fader: Int = -6 }
@@ -9,8 +12,8 @@ data Strip { preamp: Preamp = Preamp {}, phantom: Bool = false, trim: Int = 0, f
 
 const usual: List<(Str, Str)> = [("preamp.phantom", "phantom"), ("mic_trim", "trim")]
 
-pub fn opened<S: Recallable>(saved: [Safe], _renames: [(Str, Str)]) -> Safes<S> {
-  Safes<S>.load(StoredSafes { safes: saved })
+pub fn opened<S: Recallable>(saved: [Safe], renames: [(Str, Str)]) -> Safes<S> {
+  Safes<S>.load(scenes.rename_safes(StoredSafes { safes: saved }, Renames<S>.of(renames)))
 }
 
 test "an old scene doesn't switch on phantom power that has moved out of a safe preamp" {
@@ -21,4 +24,66 @@ test "an old scene doesn't switch on phantom power that has moved out of a safe 
   report = scenes.recall_with_safes(edit live, stored, Scope.full(), safes, 0)
   expect live == Strip { trim: 3, fader: -6 }
   expect report == RecalledWithSafes { held_back: ["preamp.gain", "phantom"] }
+}
+
+test "each safe follows its fields on its own channels" {
+  preamp = each("preamp", "preamp.*")
+  safes = opened<Strip>([:one_channel(0, preamp), :every_channel("mic_trim")], usual)
+  expect safes.list()
+    == [:one_channel(0, preamp), :one_channel(0, "phantom"), :every_channel("trim")]
+
+  var console = [Strip {}; 2]
+  scene = scenes.rename_scene(scenes.store_scene([OldStrip {}; 2]), Renames<Strip>.of(usual))
+  expect scenes.recall_scene_with_safes(edit console, scene, [0, 1], Scope.full(), safes) == [
+    :recalled(RecalledWithSafes { held_back: ["preamp.gain", "phantom", "trim"] }),
+    :recalled(RecalledWithSafes { held_back: ["trim"] }),
+  ]
+
+  expect console
+    == [Strip { fader: -6 }, Strip { preamp: Preamp { gain: 40 }, phantom: true, fader: -6 }]
+}
+
+test "a safe that still covers nothing fails the load, and is listed as it was saved" {
+  wrong = each(Safe.one_channel(1, "hum"), :one_channel(-1, "mic_trim"), :every_channel(""))
+  expect opened<Strip>(
+    [:one_channel(0, "preamp"), :every_channel("mic_trim"), wrong],
+    usual,
+  ) fails UnknownSafes { safes } and safes == [wrong]
+}
+
+data Band { gain: Int, q: Int }
+data Tone<n> { bands: [Band; n] }
+data Toned<n> { tone: Tone<n> }
+
+fn safe_fields<S: Recallable>(safes: Safes<S>, channel: Int) -> List<Text> {
+  scenes.paths<S>().filter(field => safes.is_safe(channel, field))
+}
+
+test "a pattern follows its array, and is the same once it's been saved and opened again" {
+  table = [("eq", "tone.bands")]
+  once = opened<Toned<2>>([:every_channel("eq.*.gain")], table)
+  twice = opened<Toned<2>>(json.decode<StoredSafes>(json.encode(once.store())).safes, table)
+
+  channel = each(0, 1, 127)
+  expect safe_fields(once, channel) == ["tone.bands.0.gain", "tone.bands.1.gain"]
+  expect safe_fields(twice, channel) == safe_fields(once, channel)
+}
+
+test "a parent or a pattern that has moved still covers what a later build adds" {
+  (before, after) = each(("eq", "tone.bands"), ("eq.*.gain", "tone.bands.*.gain"))
+  safes = opened<Toned<2>>([:every_channel(before)], [("eq", "tone.bands")])
+  expect safes.list() == [:every_channel(after)]
+  expect Safes<Toned<3>>.load(safes.store()).is_safe(0, "tone.bands.2.gain")
+}
+
+test "a safe on an old path that's still in use protects both fields" {
+  expect safe_fields(opened<Strip>([:every_channel("fader")], [("fader", "trim")]), 0)
+    == ["trim", "fader"]
+}
+
+data Optioned { preamp: Preamp, dynamics: Preamp? }
+
+test "a pattern stops covering a record that has become an optional" {
+  expect safe_fields(opened<Optioned>([:every_channel("*.gain")], [("comp", "dynamics")]), 0)
+    == ["preamp.gain"]
 }
