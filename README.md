@@ -169,6 +169,7 @@ Renames:
 - Each value either stays at its old path, or moves by the rename with the longest old path that covers it. It never moves to a path that the strip came with. Which values move and which stay is only tested.
 - A renamed strip is an ordinary stored strip, so a value that has moved is recalled like any other.
 - If this build stores a strip, putting it through any table and recalling it with the full scope gives back that strip. That doesn't extend to an older scene that was renamed and then saved, whose values may move again the next time.
+- Once saved safes have been through a table, those that load protect just the fields that they covered, by their own paths or by old paths that the table leads there. So what an older build had safe is safe in whichever field the table moves it to.
 
 Your own strip runs the same code, and your claims can say `safes.covers(channel, field)` for `is_safe`. If a claim of yours relies on these, or a record in your strip has one, they're proved again for your strip's type. test/importer_proofs.sh does that for a record of 33 fields, with and without safes. It hasn't worked for one of 44, so group a wider one into sections.
 
@@ -179,6 +180,7 @@ These are only tested:
 - Which field a refusal blames and why, and the lists `not_in_scene` and `not_in_strip`. Recalls of damaged scenes are compared with two plain models, one of which has optionals, Lists and variants that hold values.
 - With safes, those lists, `held_back`, and that a refusal is the same one as with a scope that was made by hand. Recalls of damaged scenes, with paths that the strip lacks too, are compared with recalls by such scopes.
 - Which values a table moves and which stay, against a plain model, and which path a bad table's refusal names.
+- Which safes still fail the load after a table, and how the others are written.
 - That ten safes on each of 128 channels of 290 fields make a full recall take at most three times as long (test/safes_speed.sh). It takes about twice as long.
 - The order of `paths` and of the safes that are listed, each field's kind, `parent_paths`, and saving scenes, safes and scopes as JSON or bytes.
 - That a strip doesn't build if it has a skipped field, an empty array, a List whose items have no fields, a Map or a Set (test/refused_strips.sh).

@@ -4,6 +4,7 @@
 import ./core/path
 import ./core/pattern
 import ./core/renames { has_just_fields, is_renaming }
+import ./core/safes { protects, protects_through }
 import ./core/strip
 import ./scenes {
   OutcomeWithSafes, Recallable, Refusal, Renames, Safe, Safes, Scene, Scope, StoredStrip,
@@ -419,4 +420,41 @@ pub fn each_channel_is_renamed(scene: Scene, table: Renames<Strip>) -> Scene {
 
 inline spec fn recalls<S: Recallable>(after: S, before: S, changes: Map<Text, Value>) -> Bool {
   after.is_recall_of(some(before), "", changes)
+}
+
+// An older build's strip, with fields that have since moved.
+pub data OldStrip { preamp: Preamp, tone: [Band; 2], fx: Insert }
+
+// Whatever the older build had safe is safe wherever the table leads it.
+pub fn a_saved_safe_follows_its_field(
+  before: Safes<OldStrip>,
+  table: Renames<Strip>,
+) -> Safes<Strip> {
+  claim every channel: Size {
+    every at: Text {
+      every field: Text {
+        if before.covers(channel, at) and table.leads(at, field) and has_field<Strip>(field) {
+          result.covers(channel, field)
+        }
+      }
+    }
+  }
+
+  prove every safe: Safe {
+    every channel: Int {
+      every at: Text {
+        every field: Text {
+          if protects<OldStrip>(safe, channel, at) and table.leads(at, field) {
+            protects_through(safe, table, channel, field)
+          }
+        }
+      }
+    }
+  } by {
+    prove every chosen: Text {
+      not pattern.reaches<OldStrip>(chosen, at) or pattern.reaches_old(chosen, at)
+    }
+  }
+
+  Safes<Strip>.load_rest(scenes.rename_safes(before.store(), table))
 }

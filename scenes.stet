@@ -12,7 +12,7 @@ import ./core/path
 import ./core/range
 import ./core/refusal
 import ./core/renames { has_just_fields, is_renaming, renamed }
-import ./core/safes { check_channel, follow, paths_on }
+import ./core/safes { are_followed, check_channel, follow, paths_on }
 import ./core/scope { keep_covered }
 import ./core/strip
 import ./core/value
@@ -218,6 +218,8 @@ pub fn rename_scene<S: Recallable>(scene: Scene, renames: Renames<S>) -> Scene {
 // Puts saved safes through a table of renames, before they're loaded. A field is then safe wherever
 // one of them covers it, by its own path or by an old path that the table leads to it.
 pub fn rename_safes<S: Recallable>(stored: StoredSafes, renames: Renames<S>) -> StoredSafes {
+  claim are_followed(stored.safes, result.safes, renames)
+
   follow(stored, renames)
 }
 

@@ -39,6 +39,8 @@ pub fn covers<S: Recallable>(chosen: Str, field: Str) -> Bool {
 
 // The same for a path that another build had. Its fields aren't known, so a `*` fits any name.
 pub fn covers_old(chosen: Str, at: Str) -> Bool {
+  claim result == reaches_old(chosen, at)
+
   if not chosen.has('*') { return path.is_within(at, chosen) }
 
   for end, byte in at.bytes {
@@ -132,4 +134,13 @@ pub spec fn reaches<S: Recallable>(chosen: Str, field: Str) -> Bool {
 pub spec fn is_within_fitted<S: Recallable>(pattern: Str, field: Str) -> Bool {
   opaque
   any at: Text { is_fitted<S>(pattern, at) and path.within(field, at) }
+}
+
+pub spec fn reaches_old(chosen: Str, at: Str) -> Bool {
+  opaque
+  if chosen.has('*') {
+    any parent: Text { has_names(parent, chosen) and path.within(at, parent) }
+  } else {
+    path.within(at, chosen)
+  }
 }
