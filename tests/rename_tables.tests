@@ -61,3 +61,30 @@ test "the first bad path is the one that's named" {
   expect Renames<Strip>.of([("preamp", "gian"), ("", "gain")]) fails UnknownPath { path: "gian" }
   expect Renames<Strip>.of([("eq.*", "gian")]) fails BadRename(:has_star("eq.*"))
 }
+
+data Shifted { bands: [Int; 4], left: Int, right: Int, preamp: Int, gain: Int }
+
+test "a table that shifts or swaps fields is refused, by the first new path that's an old one" {
+  (renames, named) = each(
+    ([("bands.2", "bands.3"), ("bands.1", "bands.2"), ("bands.0", "bands.1")].list(), "bands.2"),
+    ([("left", "right"), ("right", "left")], "right"),
+    ([("gain", "preamp"), ("trim", "gain")], "gain"),
+    ([("left", "left"), ("trim", "gain"), ("gain", "preamp")], "gain"),
+  )
+
+  expect Renames<Shifted>.of(renames) fails BadRename(refusal)
+    and "{refusal}" == "\"{named}\" can't be both a new path and an old one"
+}
+
+test "a rename of a path to itself doesn't count as a shift" {
+  _ = Renames<Strip>.of([("tone", "tone.low"), ("tone.low", "tone.low")])
+  _ = Renames<Strip>.of([("tone.low", "tone.low"), ("tone", "tone.low")])
+}
+
+test "any other fault is named before a shift, even if it's later in the table" {
+  swap = [("left", "right"), ("right", "left")].list()
+  expect Renames<Shifted>.of(swap + [("hum", "gian")]) fails UnknownPath { path: "gian" }
+  expect Renames<Shifted>.of(swap + [("", "gain")]) fails BadRename(:empty_old_path)
+  expect Renames<Shifted>.of(swap + [("*", "gain")]) fails BadRename(:has_star("*"))
+  expect Renames<Shifted>.of(swap + [("left", "gain")]) fails BadRename(:repeated("left"))
+}
