@@ -14,6 +14,9 @@ pub type Renames<S: Recallable> {
   claim every old_path, _ in @new_paths { old_path.size <= @longest }
   claim every at: Text { @fields.has(at) == S.has_field("", at) }
   claim every _, new_path in @new_paths { new_path != "" }
+  // No field is renamed to a path that's renamed in turn. A show doesn't say which build saved it,
+  // so there would be no telling which of the two a value there belongs to.
+  claim every _, new_path in @new_paths { (@new_paths.get(new_path) else new_path) == new_path }
 
 // Why a table is refused, other than for a new path that this build doesn't have.
 pub type BadRename = empty_old_path | has_star(path: Text) | repeated(path: Text)
