@@ -2,7 +2,6 @@
 
 ## Open questions
 - **Should a scene that this build stored follow a rename?** Here it doesn't, since the ticket and rule 5 clash if an old path is still in use. `gain` to `gain.level` would move this build's own `gain.level` to `gain.level.level`, and a full recall would lose it. Rule 5 wins. A scene from a build with other fields does follow that rename, unless the table also has `gain.level` to itself.
-- **May a value move to a path whose own value is moving away?** Here it may not, since that one is "already stored". With `a` to `b` and `b` to `c`, a scene that has `a` and `b` comes out with `a` and `c`. So a table can't swap two fields or shift an array's items along.
 - **If a variant, an optional or a List loses, does what it holds still move?** Here it stays too. Moving each stored value by itself would mix the loser's settings into the winner's.
 
 ## Rules that must always hold
@@ -59,10 +58,11 @@
 - A table lists old paths, each with a new one. Putting a scene or a stored strip through it gives another, with its values in the same order. Saved scopes don't go through it.
 - A value at or below an old path moves to the same place at or below the new one, even if this build has no field there. Only whole names match, and the longest old path that covers the value is used. So renaming a path to itself keeps it out of its parent's rename.
 - A value moves just once each time. If a field has been renamed twice, both of its old paths need the latest name.
-- A value doesn't move to a path that the strip came with a value for. If two would move to one path, the earlier rename wins. The loser stays at its old path, and doesn't try a shorter rename.
+- A value doesn't move to a path that the strip came with a value for, even if that one moves away. If two would move to one path, the earlier rename wins. The loser stays at its old path, and doesn't try a shorter rename.
 - If a variant, an optional or a List stays, so does what it holds, apart from anything that has a longer old path of its own.
 - Nothing moves in a stored strip that has a value for every one of this build's fields, and none outside them, since this build may have stored it.
 - A table is refused as unknown if a new path isn't one of this build's field paths or parent paths. It's also refused for an empty old path, a `*` anywhere in either path, or the same old path twice. The refusal names the first such path in the table.
+- Failing those, it's refused if one rename's new path is another's old path, not counting renames of a path to itself, and the first such new path is named. Only the same path counts, and not one that's above or below it.
 
 ### Saved safes through a table
 - A field is then safe on a channel just if a saved safe covers it there, by its own path or by an old path that the table leads to it. In an old path, `*` fits any name.

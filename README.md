@@ -110,13 +110,14 @@ fn main() {
 
 | Call | What it does |
 |-|-|
-| `Renames<S>.of(renames)` | Makes a table from pairs of an old path and a new one. It fails with `UnknownPath` if a new path isn't a field's or a parent's, and with `BadRename` for an empty old path, a `*`, or the same old path twice. |
+| `Renames<S>.of(renames)` | Makes a table from pairs of an old path and a new one. It fails with `UnknownPath` if a new path isn't a field's or a parent's, and with `BadRename` for an empty old path, a `*`, the same old path twice, or a new path that's another rename's old one. |
 | `rename(stored, renames)`, `rename_scene(scene, renames)` | Return a new `StoredStrip` or `Scene`, to recall or save like any other. Scopes, safes, reports and refusals then use the new paths. |
 | `rename_safes(stored, renames)` | Returns a new `StoredSafes`, to load like any other. A field is then safe on a channel if a saved safe covers it there, by its own path or by an old path that the table leads to it. A safe that still covers nothing fails the load. |
 
 - A value at or below an old path moves to the same place at or below the new one. The longest old path that covers it is used, and it moves just once. So if you rename a field again, change its earlier rename to the latest name too.
 - A value stays at its old path if the strip came with one at the new path, or if an earlier rename moves one there. What a variant, an optional or a List holds stays with it.
-- A strip that has just this build's fields is left as it is, since this build may have stored it. So a table can't swap two fields.
+- A strip that has just this build's fields is left as it is, since this build may have stored it.
+- A table can't swap fields or shift an array's items along, since a show doesn't say which build saved it. It's refused if one rename's new path is another's old path, not counting renames of a path to itself. Paths that only overlap, as in `eq` to `tone` with `tone.hpf` to `low_cut`, aren't refused.
 - If your build still uses a path at or below an old one, rename that path to itself, so that it stays put in other builds' scenes too. For example, list `("gain.level", "gain.level")` with `("gain", "gain.level")`.
 
 Saved safes that skip the table may load without complaint and protect less: `preamp` doesn't cover a `preamp.phantom` that's now `phantom`. Through the table, there are two limits:
@@ -164,7 +165,7 @@ Safes:
 - Loading safes or a scope gives exactly what was stored, or fails and lists exactly those that this build can't use. `load_rest` gives all of the others.
 
 Renames:
-- A table is accepted if each new path is a field's or a parent's, no path has a `*`, and no old path is empty or repeated. Any other is refused.
+- A table is accepted if each new path is a field's or a parent's, no path has a `*`, no old path is empty or repeated, and no new path is the old path of a rename to somewhere else. Any other is refused.
 - A table keeps every stored value, unaltered, on its channel and in its order.
 - Each value either stays at its old path, or moves by the rename with the longest old path that covers it. It never moves to a path that the strip came with. Which values move and which stay is only tested.
 - A renamed strip is an ordinary stored strip, so a value that has moved is recalled like any other.

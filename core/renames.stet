@@ -19,7 +19,11 @@ pub type Renames<S: Recallable> {
   claim every _, new_path in @new_paths { (@new_paths.get(new_path) else new_path) == new_path }
 
 // Why a table is refused, other than for a new path that this build doesn't have.
-pub type BadRename = empty_old_path | has_star(path: Text) | repeated(path: Text)
+pub type BadRename =
+  | empty_old_path
+  | has_star(path: Text)
+  | repeated(path: Text)
+  | chained(path: Text)  // One rename's new path is another's old one, as in a shift or a swap.
 
 BadRename is Shown {
   fn text(self) -> Text {
@@ -27,6 +31,7 @@ BadRename is Shown {
       :empty_old_path => "a rename's old path can't be \"\""
       :has_star(at) => "a rename can't have a *, as \"{at}\" does"
       :repeated(at) => "\"{at}\" is renamed twice"
+      :chained(at) => "\"{at}\" can't be both a new path and an old one"
     }
   }
 }
@@ -39,6 +44,7 @@ pub fn Renames.of(renames: [(Str, Str)]) -> Renames<S> fails BadRename | Unknown
       and not to.has('*')
       and pattern.is_named<S>(to)
       and every earlier in 0..position { renames[earlier].0 != from }
+      and every (other_from, other_to) in renames { other_from != to or other_from == other_to }
   }
 
   claim if succeeds {
@@ -56,6 +62,12 @@ pub fn Renames.of(renames: [(Str, Str)]) -> Renames<S> fails BadRename | Unknown
     if not pattern.is_known<S>(new_path) { fail UnknownPath { path: new_path } }
     new_paths[old_path] = new_path
     longest = max(longest, old_path.size)
+  }
+
+  for _, new_path in new_paths {
+    if new_paths.get(new_path) is some(next) and next != new_path {
+      fail BadRename.chained(new_path)
+    }
   }
 
   Renames { new_paths, longest, fields: Set.of(S.fields("", Map()).map(field => field.path)) }

@@ -41,13 +41,12 @@ test "renaming a path to itself keeps it out of its parent's rename" {
 }
 
 test "a value moves just once" {
-  expect moved("preamp", [("preamp", "gain"), ("gain", "fader")]) == "gain"
+  expect moved("eq.hpf", [("eq", "tone"), ("tone.hpf", "low_cut")]) == "tone.hpf"
 }
 
 test "a value doesn't take the path of one that moves away" {
-  renames = each([("preamp", "gain"), ("gain", "fader")], [("gain", "fader"), ("preamp", "gain")])
-  expect moved("preamp gain", renames) == "preamp fader"
-  expect moved("gain fader", [("gain", "fader"), ("fader", "gain")]) == "gain fader"
+  renames = [("eq", "tone"), ("tone.hpf", "low_cut")].list()
+  expect moved("eq.hpf tone.hpf", each(renames, renames.reversed())) == "eq.hpf low_cut"
 }
 
 test "a field may move into a parent of its old name, or out of one" {

@@ -1,6 +1,6 @@
 // Wherever a table really moves a value, the safes that covered it have to cover it there, and they
 // mustn't cover any other field. There are few names, so that paths often overlap.
-import scenes { Renames, Safe, StoredStrip, UnknownSafes, Value }
+import scenes { BadRename, Renames, Safe, StoredStrip, UnknownSafes, Value }
 import ./renamed_safes { opened }
 
 data Pair { a: Int = 0, b: List<Int> = [] }
@@ -48,7 +48,7 @@ fn sources(table: Renames<Strip>) -> Map<Text, List<Text>> {
 }
 
 fn expect_followed(renames: [(Str, Str)], shows: [List<Safe>]) {
-  from = sources(Renames<Strip>.of(renames) catch _ { return })
+  from = sources(Renames<Strip>.of(renames) catch BadRename(_) { return })
   for saved in shows {
     unknown = saved.filter(
       safe => not [0, 1].any(

@@ -1,6 +1,6 @@
 // Compares a table of renames with a plain model, which decides each value's fate by itself. There
 // are few names, so that paths often overlap and collide.
-import scenes { Renames, StoredStrip, Value }
+import scenes { BadRename, Renames, StoredStrip, Value }
 
 type Small = Int where 0 <= it <= 40
 data Pair { a: Small = 0, b: List<Small> = [] }
@@ -65,7 +65,14 @@ fn model(values: Map<Text, Value>, renames: [Rename]) -> List<(Text, Value)> {
 }
 
 fn expect_as_modelled(values: Map<Text, Value>, written: [(Text, Text)]) {
-  table = Renames<Strip>.of(written.map(((from, to)) => (from[..], to[..])))
+  real = written.filter(((from, to)) => from != to)
+  chained = real.first_where(((_, to)) => real.any(((from, _)) => from == to))?.1
+  table = Renames<Strip>.of(written.map(((from, to)) => (from[..], to[..]))) catch failure {
+    expect failure is BadRename(:chained(at)) and chained == at
+    return
+  }
+
+  expect chained is none
   after = scenes.rename(StoredStrip { values }, table)
   expect after.values.into_list()
     == model(values, written.map(((from, to)) => (names(from), names(to))))
