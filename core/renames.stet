@@ -76,6 +76,7 @@ pub fn Renames.of(renames: [(Str, Str)]) -> Renames<S> fails BadRename | Unknown
 // The same values in the same order, each at the path that the table leaves it at.
 pub fn renamed<S: Recallable>(values: Values, renames: Renames<S>) -> Values {
   claim is_renaming(values, result, renames)
+  claim keeps_fields<S>(values, result)
   claim if has_just_fields<S>(values) { identical(result, values) }
 
   // An old path may still be in use, and what this build stored has to come back as it was.
@@ -346,6 +347,26 @@ pub spec fn is_renaming<S: Recallable>(before: Values, after: Values, renames: R
     to = after.key_at(index)
     identical(after.value_at(index), before.value_at(index))
       and (to == at or renames.leads(at, to) and not before.has(to))
+  }
+}
+
+// A value that's in one of this build's fields ends up in one, unless its holder takes it along.
+pub spec fn keeps_fields<S: Recallable>(before: Values, after: Values) -> Bool {
+  after.size == before.size and every index in 0..before.size {
+    not S.has_field("", before.key_at(index))
+      or S.has_field("", after.key_at(index))
+      or is_taken_along(before, after, index)
+  }
+}
+
+// Whether a value is below a variant or a List, and keeps its place there.
+spec fn is_taken_along(before: Values, after: Values, index: Int) -> Bool {
+  0 <= index < before.size == after.size and any holder in 0..before.size {
+    (at, parent) = (before.key_at(index), before.key_at(holder))
+    holder != index
+      and before.value_at(holder) is :choice(_) | :count(_)
+      and path.within(at, parent)
+      and after.key_at(index) == after.key_at(holder) + at[parent.size..]
   }
 }
 
