@@ -1,7 +1,6 @@
 # Notes
 
 ## Open questions
-- **Should a scene that this build stored follow a rename?** Here it doesn't, since the ticket and rule 5 clash if an old path is still in use. `gain` to `gain.level` would move this build's own `gain.level` to `gain.level.level`, and a full recall would lose it. Rule 5 wins. A scene from a build with other fields does follow that rename, unless the table also has `gain.level` to itself.
 - **If a variant, an optional or a List loses, does what it holds still move?** Here it stays too. Moving each stored value by itself would mix the loser's settings into the winner's.
 
 ## Rules that must always hold
@@ -16,6 +15,7 @@
 9. A value that a table of renames has moved is recalled, refused or held back exactly as if the scene had stored it at its new path.
 10. A table of renames never drops a stored value or alters one. Only paths change.
 11. A rename never takes a field out from under a saved safe that has been through the same table.
+12. A table never moves a value off this build's fields, except along with the List, variant or optional that holds it.
 
 ## Other rules
 - A bad stored value doesn't refuse a recall if its field is out of scope. Leaving the field out is how an engineer rescues the rest of an old scene.
@@ -56,7 +56,7 @@
 
 ### Renames
 - A table lists old paths, each with a new one. Putting a scene or a stored strip through it gives another, with its values in the same order. Saved scopes don't go through it.
-- A value at or below an old path moves to the same place at or below the new one, even if this build has no field there. Only whole names match, and the longest old path that covers the value is used. So renaming a path to itself keeps it out of its parent's rename.
+- A value at or below an old path moves to the same place at or below the new one, even if this build has no field there, so long as rule 12 allows it. Only whole names match, and the longest old path that covers the value is used. So renaming a path to itself keeps it out of its parent's rename.
 - A value moves just once each time. If a field has been renamed twice, both of its old paths need the latest name.
 - A value doesn't move to a path that the strip came with a value for, even if that one moves away. If two would move to one path, the earlier rename wins. The loser stays at its old path, and doesn't try a shorter rename.
 - If a variant, an optional or a List stays, so does what it holds, apart from anything that has a longer old path of its own.

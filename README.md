@@ -118,7 +118,8 @@ fn main() {
 - A value stays at its old path if the strip came with one at the new path, or if an earlier rename moves one there. What a variant, an optional or a List holds stays with it.
 - A strip that has just this build's fields is left as it is, since this build may have stored it.
 - A table can't swap fields or shift an array's items along, since a show doesn't say which build saved it. It's refused if one rename's new path is another's old path, not counting renames of a path to itself. Paths that only overlap, as in `eq` to `tone` with `tone.hpf` to `low_cut`, aren't refused.
-- If your build still uses a path at or below an old one, rename that path to itself, so that it stays put in other builds' scenes too. For example, list `("gain.level", "gain.level")` with `("gain", "gain.level")`.
+- A value that's at one of this build's field paths only moves to another, unless the variant, optional or List that holds it takes it along. So with `hpf` to `hpf.freq`, a scene that already has `hpf.freq` and `hpf.on` keeps both.
+- To keep a path out of its parent's rename, rename it to itself.
 
 Saved safes that skip the table may load without complaint and protect less: `preamp` doesn't cover a `preamp.phantom` that's now `phantom`. Through the table, there are two limits:
 - They may protect more than was meant, since a show doesn't say which build saved it. With `preamp.phantom` to `phantom`, a `preamp` that this build saved makes `phantom` safe too.

@@ -116,16 +116,20 @@ fn Renames.moves(self, values: Values) -> Map<Text, Text> {
   for position, covered in @paths_by_rename(values) {
     invariant are_apart(moved, taken)
 
-    // What a variant or a List holds stays with it. In this order, it comes straight after it.
-    var staying: Text? = none
+    // What a variant or a List holds moves or stays with it. In this order, it comes straight
+    // after it.
+    var staying: Text? = none, moving: Text? = none
     for at in covered.sorted_by(each => each + ".") {
       invariant are_apart(moved, taken)
 
       if staying is some(holder) and path.is_within(at, holder) { continue }
 
       to = @destination(position, at)
-      if not values.has(to) and taken.add(to) {
+      is_held = moving is some(holder) and path.is_within(at, holder)
+      would_be_lost = @fields.has(at) and not @fields.has(to) and not is_held
+      if not would_be_lost and not values.has(to) and taken.add(to) {
         moved[at] = to
+        if value.is_holder(values[at]) and not is_held { moving = at }
       } else if value.is_holder(values[at]) {
         staying = at
       }

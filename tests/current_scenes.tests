@@ -55,6 +55,6 @@ test "a strip that lacks a field, or has another, is from another build and foll
     else => stored.values["eq.pad"] = :flag(true)
   }
 
-  renamed = scenes.rename(stored, Renames<Strip>.of([("eq", "tone")]))
-  expect renamed.values.get("tone.level") == :whole(2) and not renamed.values.has("eq.level")
+  renamed = scenes.rename(stored, Renames<Strip>.of([("fx.delay", "tone")]))
+  expect renamed.values.get("tone.time") == :whole(3) and not renamed.values.has("fx.delay.time")
 }

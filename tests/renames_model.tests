@@ -38,6 +38,7 @@ fn does_move(at: Str, values: Map<Text, Value>, renames: [Rename]) -> Bool {
   (position, to) = proposal(at, renames) else return false
   if values.has(to) { return false }
 
+  var is_taken_along = false
   for other, value in values {
     (other_position, other_to) = proposal(other, renames) else continue
     if other_position < position and other_to == to and does_move(other, values, renames) {
@@ -45,12 +46,13 @@ fn does_move(at: Str, values: Map<Text, Value>, renames: [Rename]) -> Bool {
     }
 
     holds_it = value is :choice(_) | :count(_) and other != at and is_under(names(at), names(other))
-    if holds_it and other_position == position and not does_move(other, values, renames) {
-      return false
+    if holds_it and other_position == position {
+      if not does_move(other, values, renames) { return false }
+      is_taken_along = true
     }
   }
 
-  true
+  is_taken_along or not fields.has(at) or fields.has(to)
 }
 
 fn model(values: Map<Text, Value>, renames: [Rename]) -> List<(Text, Value)> {
