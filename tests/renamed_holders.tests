@@ -1,6 +1,7 @@
 // A variant, an optional or a List keeps what it holds, whether it moves or stays.
 import scenes { Recallable, Recalled, Renames, Scope, StoredStrip }
 import ./renamed_build { Insert, Strip, Tone }
+import ./renamed_fields { recalled }
 
 data One<T> { now: T }
 data Before<T> { before: T }
@@ -77,4 +78,43 @@ test "a damaged path that sorts between a loser and its contents doesn't part th
   var stored = scenes.store(Before { before: Rack { first: :delay(time: 1), second: :off } })
   for at in ["before.first-", "now.first", "now.first-"] { stored.values[at] = :choice("off") }
   expect scenes.rename(stored, Renames<One<Rack>>.of(renames)).values.has("before.first.delay.time")
+}
+
+data Sends { sends: List<Int> = [0, 0] }
+data Crowded { sends: [Int; 2] = [1, 2], extra: List<Int> = [7, 8, 9] }
+data Paired { pair: [Int; 2] = [1, 2], extra: List<Int> = [7, 8, 9] }
+
+test "a List stays if the strip came with another field below its new path" {
+  (live, report) = recalled(Sends {}, Crowded {}, [("extra", "sends")])
+  expect live.sends == [0, 0] and report == recalled(Sends {}, Crowded {}, []).1
+}
+
+test "so it does if an earlier rename moves one there" {
+  expect recalled(Sends {}, Paired {}, [("pair", "sends"), ("extra", "sends")]).0.sends == [0, 0]
+}
+
+test "once a List has moved, nothing else moves in below it" {
+  table = [("extra", "sends"), ("pair", "sends")]
+  expect recalled(Sends {}, Paired {}, table)
+    == (Sends { sends: [7, 8, 9] }, Recalled { not_in_strip: ["pair.0", "pair.1"] })
+
+  expect recalled(Sends {}, Paired { extra: [7] }, table)
+    == (Sends { sends: [7] }, Recalled { not_in_strip: ["pair.0", "pair.1"] })
+}
+
+test "a variant isn't kept from its new path by what it holds itself" {
+  delay = Insert.delay(time: 250)
+  expect recalled(One<Insert> { now: :off }, One { now: Before { before: delay } }, [
+    ("now.before", "now"),
+  ]) == (One { now: delay }, Recalled {})
+}
+
+test "an optional that has become a record still gives it its settings" {
+  table = [("before", "now"), ("before.some", "now")].list()
+  tone = Tone { on: false, low: 5 }
+  expect recalled(
+    One { now: Tone {} },
+    Before<Tone?> { before: tone },
+    each(table, table.reversed()),
+  ) == (One { now: tone }, Recalled { not_in_strip: ["now"] })
 }
