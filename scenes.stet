@@ -11,7 +11,7 @@ import ./core/field
 import ./core/path
 import ./core/range
 import ./core/refusal
-import ./core/renames { has_just_fields, is_renaming, keeps_fields, renamed }
+import ./core/renames { has_just_fields, is_renaming, keeps_fields, keeps_holders_apart, renamed }
 import ./core/safes { are_followed, check_channel, follow, paths_on }
 import ./core/scope { keep_covered }
 import ./core/strip
@@ -207,6 +207,7 @@ pub fn store_scene<S: Recallable>(console: [S]) -> Scene {
 pub fn rename<S: Recallable>(stored: StoredStrip, renames: Renames<S>) -> StoredStrip {
   claim is_renaming(stored.values, result.values, renames)
   claim keeps_fields<S>(stored.values, result.values)
+  claim keeps_holders_apart(stored.values, result.values)
   claim if has_just_fields<S>(stored.values) { identical(result, stored) }
 
   StoredStrip { values: renamed(stored.values, renames) }

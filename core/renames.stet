@@ -77,6 +77,7 @@ pub fn Renames.of(renames: [(Str, Str)]) -> Renames<S> fails BadRename | Unknown
 pub fn renamed<S: Recallable>(values: Values, renames: Renames<S>) -> Values {
   claim is_renaming(values, result, renames)
   claim keeps_fields<S>(values, result)
+  claim keeps_holders_apart(values, result)
   claim if has_just_fields<S>(values) { identical(result, values) }
 
   // An old path may still be in use, and what this build stored has to come back as it was.
@@ -360,6 +361,20 @@ pub spec fn keeps_fields<S: Recallable>(before: Values, after: Values) -> Bool {
     not S.has_field("", before.key_at(index))
       or S.has_field("", after.key_at(index))
       or is_taken_along(before, after, index)
+  }
+}
+
+// All that ends up at or below a variant or a List that has moved was stored at or below it. One
+// that's taken along is just a part of its holder.
+pub spec fn keeps_holders_apart(before: Values, after: Values) -> Bool {
+  after.size == before.size and every holder in 0..before.size {
+    (from, to) = (before.key_at(holder), after.key_at(holder))
+    from == to
+      or before.value_at(holder) is not :choice(_) | :count(_)
+      or is_taken_along(before, after, holder)
+      or every index in 0..before.size {
+        not path.within(after.key_at(index), to) or path.within(before.key_at(index), from)
+      }
   }
 }
 

@@ -66,6 +66,22 @@ fn model(values: Map<Text, Value>, renames: [Rename]) -> List<(Text, Value)> {
   })
 }
 
+// Whatever the model says, all that's in a variant or a List that has moved has to be its own.
+fn expect_unmixed(before: Map<Text, Value>, after: Map<Text, Value>) {
+  holders = before.filter((_, value) => value is :choice(_) | :count(_)).keys()
+  for holder, from in before.keys() {
+    to = after.key_at(holder)
+    if from == to or holders.filter(other => is_under(names(from), names(other))) != [from] {
+      continue
+    }
+
+    for index, at in after.keys() {
+      expect not is_under(names(at), names(to))
+        or is_under(names(before.key_at(index)), names(from))
+    }
+  }
+}
+
 fn expect_as_modelled(values: Map<Text, Value>, written: [(Text, Text)]) {
   real = written.filter(((from, to)) => from != to)
   chained = real.first_where(((_, to)) => real.any(((from, _)) => from == to))?.1
@@ -76,6 +92,7 @@ fn expect_as_modelled(values: Map<Text, Value>, written: [(Text, Text)]) {
 
   expect chained is none
   after = scenes.rename(StoredStrip { values }, table)
+  expect_unmixed(values, after.values)
   expect after.values.into_list()
     == model(values, written.map(((from, to)) => (names(from), names(to))))
 }
