@@ -1,7 +1,7 @@
 # Notes
 
 ## Open questions
-- **If a variant, an optional or a List loses, does what it holds still move?** Here it stays too. Moving each stored value by itself would mix the loser's settings into the winner's.
+None.
 
 ## Rules that must always hold
 1. Whatever I leave out of the scope stays exactly as it was.
@@ -16,6 +16,7 @@
 10. A table of renames never drops a stored value or alters one. Only paths change.
 11. A rename never takes a field out from under a saved safe that has been through the same table.
 12. A table never moves a value off this build's fields, except along with the List, variant or optional that holds it.
+13. A List, variant or optional that moves never takes in another field's values.
 
 ## Other rules
 - A bad stored value doesn't refuse a recall if its field is out of scope. Leaving the field out is how an engineer rescues the rest of an old scene.
@@ -59,6 +60,7 @@
 - A value at or below an old path moves to the same place at or below the new one, even if this build has no field there, so long as rule 12 allows it. Only whole names match, and the longest old path that covers the value is used. So renaming a path to itself keeps it out of its parent's rename.
 - A value moves just once each time. If a field has been renamed twice, both of its old paths need the latest name.
 - A value doesn't move to a path that the strip came with a value for, even if that one moves away. If two would move to one path, the earlier rename wins. The loser stays at its old path, and doesn't try a shorter rename.
+- A variant, an optional or a List stays if the strip came with another field's value at or below its new path, even one that moves away, or if an earlier rename moves one there. Once it has moved, no other field's value moves in below it. Whatever was stored below its old path counts as its own.
 - If a variant, an optional or a List stays, so does what it holds, apart from anything that has a longer old path of its own.
 - Nothing moves in a stored strip that has a value for every one of this build's fields, and none outside them, since this build may have stored it.
 - A table is refused as unknown if a new path isn't one of this build's field paths or parent paths. It's also refused for an empty old path, a `*` anywhere in either path, or the same old path twice. The refusal names the first such path in the table.

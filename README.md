@@ -115,7 +115,8 @@ fn main() {
 | `rename_safes(stored, renames)` | Returns a new `StoredSafes`, to load like any other. A field is then safe on a channel if a saved safe covers it there, by its own path or by an old path that the table leads to it. A safe that still covers nothing fails the load. |
 
 - A value at or below an old path moves to the same place at or below the new one. The longest old path that covers it is used, and it moves just once. So if you rename a field again, change its earlier rename to the latest name too.
-- A value stays at its old path if the strip came with one at the new path, or if an earlier rename moves one there. What a variant, an optional or a List holds stays with it.
+- A value stays at its old path if the strip came with one at the new path, or if an earlier rename moves one there.
+- A variant, an optional or a List also stays if another field's value is below its new path, in either of those ways. What it holds stays with it. Once it has moved, nothing else moves in below it.
 - A strip that has just this build's fields is left as it is, since this build may have stored it.
 - A table can't swap fields or shift an array's items along, since a show doesn't say which build saved it. It's refused if one rename's new path is another's old path, not counting renames of a path to itself. Paths that only overlap, as in `eq` to `tone` with `tone.hpf` to `low_cut`, aren't refused.
 - A value that's at one of this build's field paths only moves to another, unless the variant, optional or List that holds it takes it along. So with `hpf` to `hpf.freq`, a scene that already has `hpf.freq` and `hpf.on` keeps both.

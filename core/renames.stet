@@ -1,6 +1,7 @@
 // Where the values that older builds stored belong in this one.
 import ./path
 import ./pattern
+import ./places { Place, Places }
 import ./scope { UnknownPath }
 import ./strip { Recallable }
 import ./value { Values }
@@ -113,8 +114,12 @@ fn Renames.moves(self, values: Values) -> Map<Text, Text> {
     every other, other_to in result { other == at or other_to != to }
   }
 
-  var moved = Map<Text, Text>(), taken = Set<Text>()
-  for position, covered in @paths_by_rename(values) {
+  by_rename = @paths_by_rename(values)
+  places = @places(values, by_rename)
+
+  // A value is shut out once a variant or a List has moved to a path above its destination.
+  var moved = Map<Text, Text>(), taken = Set<Text>(), shut_out = Set<Text>()
+  for position, covered in by_rename {
     invariant are_apart(moved, taken)
 
     // What a variant or a List holds moves or stays with it. In this order, it comes straight
@@ -127,10 +132,20 @@ fn Renames.moves(self, values: Values) -> Map<Text, Text> {
 
       to = @destination(position, at)
       is_held = moving is some(holder) and path.is_within(at, holder)
+      is_leader = value.is_holder(values[at]) and not is_held
+      strangers = if is_leader {
+        places.origins_within(to).filter(other => not path.is_within(other, at))
+      } else {
+        []
+      }
+
       would_be_lost = @fields.has(at) and not @fields.has(to) and not is_held
-      if not would_be_lost and not values.has(to) and taken.add(to) {
+      would_mix =
+        shut_out.has(at) or strangers.any(other => path.is_within(other, to) or moved.has(other))
+      if not would_be_lost and not would_mix and not values.has(to) and taken.add(to) {
         moved[at] = to
-        if value.is_holder(values[at]) and not is_held { moving = at }
+        shut_out.extend(strangers)
+        if is_leader { moving = at }
       } else if value.is_holder(values[at]) {
         staying = at
       }
@@ -138,6 +153,23 @@ fn Renames.moves(self, values: Values) -> Map<Text, Text> {
   }
 
   moved
+}
+
+// Where each value is, and where the table leads it.
+fn Renames.places(self, values: Values, by_rename: [List<Text>]) -> Places {
+  // They're only searched for a variant or a List, and sorting them doubles a rename's time.
+  if not by_rename.any(covered => covered.any(at => value.is_holder(values[at]))) {
+    return Places([])
+  }
+
+  var all = values.map((at, _) => Place { at, origin: at })
+  for position, covered in by_rename {
+    for origin in covered {
+      all.push(Place { at: @destination(position, origin), origin })
+    }
+  }
+
+  Places(all)
 }
 
 // The stored paths that each rename is used for, in the table's order.

@@ -125,3 +125,11 @@ test "a safe for each field of each channel is quick to put through a table" {
   table = Renames<Wide>.of(pairs.map(((from, to)) => (from[..], to[..])))
   expect scenes.rename_safes(StoredSafes { safes: saved }, table).safes == expected
 }
+
+data Slots<T> { slots: T }
+
+test "nor do a great many variants that each have another field in their way" {
+  var stored = scenes.store(Slots { slots: List.filled(length, Point {}) })
+  for index in 0..length { stored.values["old.{index}"] = :choice("rest") }
+  expect scenes.rename(stored, Renames<Slots<(Event, Event)>>.of([("old", "slots")])) == stored
+}

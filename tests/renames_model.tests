@@ -34,25 +34,51 @@ fn proposal(at: Str, renames: [Rename]) -> (Int, Text)? {
   (position, (to + names(at)[from.size..]).join("."))
 }
 
+fn is_holder(value: Value) -> Bool { value is :choice(_) | :count(_) }
+
+// The variants and Lists that hold a value, and that the same rename is used for.
+fn holders_of(at: Str, values: Map<Text, Value>, renames: [Rename]) -> List<Text> {
+  values.keys().filter(
+    other => is_holder(values[other])
+      and other != at
+      and is_under(names(at), names(other))
+      and proposal(other, renames)?.0 == proposal(at, renames)?.0
+  )
+}
+
+// Whether a variant or a List that moved to a path would hold a value from another field.
+fn would_mix(
+  holder: (Str, Str),
+  other: (Str, Str),
+  values: Map<Text, Value>,
+  renames: [Rename],
+) -> Bool {
+  is_holder(values[holder.0])
+    and is_under(names(other.1), names(holder.1))
+    and not is_under(names(other.0), names(holder.0))
+    and holders_of(holder.0, values, renames).is_empty()
+}
+
 fn does_move(at: Str, values: Map<Text, Value>, renames: [Rename]) -> Bool {
   (position, to) = proposal(at, renames) else return false
   if values.has(to) { return false }
 
-  var is_taken_along = false
-  for other, value in values {
-    (other_position, other_to) = proposal(other, renames) else continue
-    if other_position < position and other_to == to and does_move(other, values, renames) {
-      return false
-    }
+  for other, _ in values {
+    if would_mix((at, to), (other, other), values, renames) { return false }
 
-    holds_it = value is :choice(_) | :count(_) and other != at and is_under(names(at), names(other))
-    if holds_it and other_position == position {
-      if not does_move(other, values, renames) { return false }
-      is_taken_along = true
-    }
+    (other_position, other_to) = proposal(other, renames) else continue
+    if other_position >= position { continue }
+
+    clashes = other_to == to
+      or would_mix((at, to), (other, other_to), values, renames)
+      or would_mix((other, other_to), (at, to), values, renames)
+
+    if clashes and does_move(other, values, renames) { return false }
   }
 
-  is_taken_along or not fields.has(at) or fields.has(to)
+  holders = holders_of(at, values, renames)
+  if holders.is_empty() { return not fields.has(at) or fields.has(to) }
+  holders.all(holder => does_move(holder, values, renames))
 }
 
 fn model(values: Map<Text, Value>, renames: [Rename]) -> List<(Text, Value)> {
@@ -68,7 +94,7 @@ fn model(values: Map<Text, Value>, renames: [Rename]) -> List<(Text, Value)> {
 
 // Whatever the model says, all that's in a variant or a List that has moved has to be its own.
 fn expect_unmixed(before: Map<Text, Value>, after: Map<Text, Value>) {
-  holders = before.filter((_, value) => value is :choice(_) | :count(_)).keys()
+  holders = before.filter((_, value) => is_holder(value)).keys()
   for holder, from in before.keys() {
     to = after.key_at(holder)
     if from == to or holders.filter(other => is_under(names(from), names(other))) != [from] {
