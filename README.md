@@ -169,7 +169,9 @@ Safes:
 Renames:
 - A table is accepted if each new path is a field's or a parent's, no path has a `*`, no old path is empty or repeated, and no new path is the old path of a rename to somewhere else. Any other is refused.
 - A table keeps every stored value, unaltered, on its channel and in its order.
-- Each value either stays at its old path, or moves by the rename with the longest old path that covers it. It never moves to a path that the strip came with. Which values move and which stay is only tested.
+- Each value either stays at its old path, or moves by the rename with the longest old path that covers it. It never moves to a path that the strip came with.
+- A value that's at one of this build's field paths ends up at one, unless the variant, optional or List that holds it takes it along.
+- If a variant, an optional or a List moves, all that ends up at or below it was stored at or below it. Beyond these rules, which values move and which stay is only tested.
 - A renamed strip is an ordinary stored strip, so a value that has moved is recalled like any other.
 - If this build stores a strip, putting it through any table and recalling it with the full scope gives back that strip. That doesn't extend to an older scene that was renamed and then saved, whose values may move again the next time.
 - Once saved safes have been through a table, those that load protect just the fields that they covered, by their own paths or by old paths that the table leads there. So what an older build had safe is safe in whichever field the table moves it to.

@@ -3,7 +3,7 @@
 // fields.
 import ./core/path
 import ./core/pattern
-import ./core/renames { has_just_fields, is_renaming }
+import ./core/renames { has_just_fields, is_renaming, keeps_fields, keeps_holders_apart }
 import ./core/safes { protects, protects_through }
 import ./core/strip
 import ./scenes {
@@ -413,6 +413,8 @@ proof fn a_stored_strip_has_just_its_fields<S: Recallable>(values: Map<Text, Val
 pub fn each_channel_is_renamed(scene: Scene, table: Renames<Strip>) -> Scene {
   claim result.strips.size == scene.strips.size and every channel, stored in result.strips {
     is_renaming(scene.strips[channel].values, stored.values, table)
+      and keeps_fields<Strip>(scene.strips[channel].values, stored.values)
+      and keeps_holders_apart(scene.strips[channel].values, stored.values)
   }
 
   scenes.rename_scene(scene, table)
