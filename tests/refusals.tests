@@ -2,7 +2,7 @@ import scenes { Recallable, Refusal, Scope, Value }
 import ./console { Exotic, Filters, Gain, Preamp, Strip }
 
 // Recalls a strip with one value replaced, and returns the refusal's message.
-fn outcome<S: Recallable>(strip: S, path: Str, take value: Value) -> Text {
+pub fn outcome<S: Recallable>(strip: S, path: Str, take value: Value) -> Text {
   var live = strip, stored = scenes.store(strip)
   stored.values[path] = value
   _ = scenes.recall(edit live, stored, Scope.full()) catch refusal { return "{refusal}" }
