@@ -1,11 +1,12 @@
 # Notes
 
 ## Open questions
-None.
+- **Is it enough to quote the rule, for a bound that's worked out from a typed constant?** With `const rate: F64 = 48000.0` and `const nyquist = rate / 2.0`, the compiler doesn't tell the package nyquist's value. So `20.0 <= it <= nyquist` is listed as "at least 20.0", and 30000 is refused by quoting it. Without the `: F64`, it's 20.0 to 24000 in both. The only other way to find the bound is to run the strip's rules on made-up values, which could panic.
+- **Should a NaN that was stored as an F64 be recalled into an F32?** Here it's refused as inexact, and is held back even from a live NaN, though one NaN otherwise counts as the same as another.
 
 ## Rules that must always hold
 1. Whatever I leave out of the scope stays exactly as it was.
-2. A stored value that's out of range is never clamped or rounded. The recall of that strip is refused, and I'm told the path and the range.
+2. A stored value that's out of range is never clamped or rounded. The recall of that strip is refused, and I'm told the path and the range, or the rule if its bound can't be read.
 3. A refused recall changes nothing on that strip, and doesn't stop the other channels.
 4. Each path names exactly one field, and a parent's path covers every field below it and no other.
 5. Recalling with the full scope gives me back exactly the strip that I stored.
@@ -22,18 +23,19 @@ None.
 - A bad stored value doesn't refuse a recall if its field is out of scope. Leaving the field out is how an engineer rescues the rest of an old scene.
 - Bands and channels count from 0, so `eq.bands.2` is the third band.
 - If a scene lacks some fields, they keep their live values, even with the full scope.
-- A limit that can't be read from the type, such as `inner.gain <= limit` with a named constant, is enforced, and its refusal quotes the rule. The range that's listed, and that the refusal gives, leaves it out. So a gain of 16 can be refused beside a range that includes it.
+- A bound that can't be read is enforced, but is left out of the range that's listed and of a refusal's `range`. A refusal that quotes a rule states no range in its words, whatever the rule.
+- A Duration's own limits, of about 36,000 years each way, aren't listed. A refusal's words give them only if a value is past them and no declared bound rules it out.
 - If a strip's rule panics, as `where gain.abs() <= 15` does on the lowest Int, the recall panics too, and doesn't reach the later channels.
 - A stored value whose path this build doesn't have is left out, and doesn't refuse the recall. So a renamed field counts as one that was removed and one that's new, unless the scene is put through a table of renames.
 - If the scene has no value for a variant or a List itself, it's kept whole, and anything stored below its path is reported as left out. So an array that has become a List isn't recalled.
 - A stored value of another kind refuses the recall, even a whole number for a float, since its unit may have changed too. A field may change between sizes of integer, sizes of float or numbers of decimal places, and then takes any stored value that it can hold exactly.
-- An F32 at the very end of a range may be outside it as an F64, as 0.7 is for `0.7 <= it`. It's then refused, and shown with all of its digits.
+- An F32 at the very end of a range may be outside it as an F64, as 0.7 is for `0.7 <= it`. It's then refused, and shown with all of its digits. An F64 that's at an F32 field's open bound is shown as that bound.
 - A variant's case is stored by its name, and one that this build lacks refuses the recall.
 - What a variant or a List holds is stored, and named in refusals, below the field's path, as in `insert.delay.time`, `gate.some.hold` or `groups.0`. A scope can't name those paths.
 - If a recall brings in a record that the live strip doesn't have, such as an inserted effect, a setting that the scene lacks takes its declared default. It's refused if there's no default, or if the scene has nothing at all of that record.
 - Rules about several fields are tested on the strip as the recall would leave it, so a narrow scope can be refused where a wider one isn't.
 - A stored value that's out of range is refused as that, even if it breaks another rule too.
-- If several values are bad, the refusal names just one. It gives that field's range whatever the reason, even if the value is missing.
+- If several values are bad, the refusal names just one. Its `range` is that field's whatever the reason, even if the value is missing.
 - The empty path names nothing, and a scope with no paths recalls nothing. A strip that's itself a variant, an optional or a List has only that path, so it's recalled with the full scope.
 - Choosing a channel that the console lacks fails the whole call before anything changes. A chosen channel that the scene lacks is left alone. Choosing one twice is the same as once.
 

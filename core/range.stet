@@ -38,6 +38,11 @@ pub fn between<N: Number>(low: N, high: N) -> Range {
   }
 }
 
+pub fn of_any_duration() -> Range {
+  longest = Duration.from_seconds(Int.max_value()).micros()  // It's clamped to the longest.
+  Range { low: bound("-{longest}us", false), high: bound("{longest}us", false) }
+}
+
 pub fn of(declared: type_parts.Range) -> Range {
   Range { low: declared.low.map(bound_at), high: declared.high.map(bound_at) }
 }

@@ -20,11 +20,13 @@ Refusal is Shown {
   fn text(self) -> Text {
     subject = if @path.is_empty() { "the strip" } else { @path }
     problem = match @reason {
-      :out_of_range(stored) => return "{subject}: {@shown(stored)} is outside its range, {@range}"
+      :out_of_range(stored) =>
+        return "{subject}: {@shown(stored)} is outside its range, {@range_outside(stored)}"
       :inexact(stored) => "{stored} can't be held exactly"
       :wrong_kind(stored) => "{stored} is the wrong kind of value"
       :unknown_choice(name) => "there's no choice called {name}"
-      :broken_rule(rule) => "the recall would break the rule `{rule}`"
+      // The rule may have a bound that couldn't be read, so the range could include the value.
+      :broken_rule(rule) => return "{subject}: the recall would break the rule `{rule}`"
       :missing => "the scene has no value for it"
     }
 
@@ -33,9 +35,26 @@ Refusal is Shown {
   }
 }
 
-// An F32 that's only out of range as an F64 needs all of its digits, or it would look to be inside.
+// A float that's only out of range at its field's size is shown at that size, or it would look to
+// be inside.
 fn Refusal.shown(self, stored: Value) -> Value {
-  if stored is :real32(number) and not @range.excludes(stored) { :real(number) } else { stored }
+  if @range.excludes(stored) { return stored }
+
+  match stored {
+    :real32(number) => :real(number)
+    :real(number) => :real32(F32(number))
+    else => stored
+  }
+}
+
+// A Duration's own limits are too wide to be worth listing, but a damaged value can be past them.
+fn Refusal.range_outside(self, stored: Value) -> Range {
+  var shown = copy @range
+  if stored is :microseconds(_) and not shown.excludes(stored) {
+    shown.narrow(range.of_any_duration())
+  }
+
+  shown
 }
 
 // Whether a reason tells the truth about what's stored at its refusal's path.

@@ -111,7 +111,7 @@ test "any other rule is named by its source" {
     == "label: the recall would break the rule `label.size <= 4`"
 
   expect outcome(Fussy {}, "step", :whole(4))
-    == "step: the recall would break the rule `it % 3 == 0` (its range is -15 to 15)"
+    == "step: the recall would break the rule `it % 3 == 0`"
 
   expect outcome(Fussy {}, "a", :whole(1)) == "the strip: the recall would break the rule `a == b`"
 }

@@ -46,6 +46,13 @@ test "a duration's other refusals give just the range that's declared" {
   expect outcome(Gate {}, "hold", :whole(1)) == "hold: 1 is the wrong kind of value"
 }
 
+data Narrow { width: F32 = 0.0 } where width < 0.9
+
+test "an F64 that's at an F32's open bound is shown as that bound" {
+  expect outcome(Narrow {}, "width", :real(F64(F32(0.9))))
+    == "width: 0.9 is outside its range, below 0.9"
+}
+
 // A number as a refusal writes it, with a duration in microseconds.
 fn amount(words: Str) -> F64 {
   words.trim_suffix("us").to_float()
@@ -104,6 +111,8 @@ fn expect_no_range_includes(number: Int, real: F64) {
       if words.trim_prefix("{field.path}: ").cut_text(" is outside its range, ")
           is (shown, some(range)) {
         expect not includes(range, amount(shown))
+      } else if field.is_f32 and value is :real(wide) and wide.is_nan() {
+        expect words.starts_with("{field.path}: NaN can't be held exactly")
       } else {
         expect words.contains("would break the rule") and words.ends_with("`")
       }
