@@ -136,9 +136,16 @@ A range is a `where` on the field's type, or on a type that holds it, such as an
 - `where -15 <= inner.gain <= 15`, `where bands[2].gain <= 6` or `where ratio is 1..=20`
 - `where every g in gains { -15 <= g <= 15 }` or `where bands.all(band => band.gain <= 15)`
 
-A bound can be a named constant, or a sum of integers, only in a condition that compares just `it` or just one of the record's own fields, as in `type Gain = Int where -limit <= it <= limit`. So put a comma between such conditions, and not `and`. Elsewhere, write the number out.
+Commas split a `where` into conditions, and these are the bounds that are read from each:
+- **A number or a duration that's written out,** and is compared with a field by `<`, `<=`, `>`, `>=` or `is 1..=20`. The field may be further down, by names and written-out indexes, or be each item in an `every` or an `all`. The comparison may be joined to others by `and`, but can't be part of an `or`, a `not` or an `if`.
+- **A constant, or arithmetic on integers,** only if the whole condition just bounds `it` or one of the record's own fields, as in `type Gain = Int where -limit <= it <= limit`. There `==` is read too. So put a comma between such conditions, and not `and`. The constant may be negated, and its value has to be one of these:
+  - a number or a duration that's written out
+  - arithmetic on integers and on such integer constants, with no call but `min`, `max` or a conversion
+  - arithmetic on written-out floats and on such constants that have no written type, as in `const rate = 48000.0` and `const nyquist = rate / 2.0`
 
-Any other rule is enforced too, such as `low < high`, `gain.abs() <= 15` or `inner.gain <= limit`, but it doesn't narrow the range that's listed. Its refusal quotes the rule, and names the field that it's about, or a parent if it's about several.
+No other bound is read. That leaves out `nyquist` if it's `const rate: F64`, a constant of `500ms * 2` or `names.size`, `inner.gain <= limit`, and `20 <= Int(it)`. If a chain has other arithmetic or a call in it, as `20.0 <= it <= rate / 2.0` does, neither of its ends is read.
+
+Any other rule is enforced too, such as `low < high`, `gain.abs() <= 15` or a bound that isn't read, but it doesn't narrow the range that's listed. Its refusal quotes the rule, and names the field that it's about, or a parent if it's about several. A refusal that quotes a rule states no range in its words.
 
 A rule is run on stored values that may be damaged, so if it panics, the recall does. `gain.abs()` panics on the lowest Int, and `-15 <= gain <= 15` never does.
 
@@ -181,7 +188,7 @@ Your own strip runs the same code, and your claims can say `safes.covers(channel
 ## What's tested or checked
 These are only tested:
 - How a setting is written as a stored value, such as a Duration in microseconds. The proofs show that storing and recalling agree on it.
-- The ranges that are listed and named, and that they're the ones enforced. Most forms of range are read from the rule's source. That reading never decides whether a value fits, so a slip in it can't let a bad value in.
+- The ranges that are listed and named, that they're the ones enforced, and that a value isn't called outside a range that includes it. Most forms of range are read from the rule's source. That reading never decides whether a value fits, so a slip in it can't let a bad value in.
 - Which field a refusal blames and why, and the lists `not_in_scene` and `not_in_strip`. Recalls of damaged scenes are compared with two plain models, one of which has optionals, Lists and variants that hold values.
 - With safes, those lists, `held_back`, and that a refusal is the same one as with a scope that was made by hand. Recalls of damaged scenes, with paths that the strip lacks too, are compared with recalls by such scopes.
 - Which values a table moves and which stay, against a plain model, and which path a bad table's refusal names.

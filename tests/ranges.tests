@@ -92,3 +92,49 @@ test "a range is listed beside a condition on text, and for the items of one row
   expect ranges<Titled>() == ["-15 to 15", "unlimited"]
   expect ranges<Rows>() == ["-128 to 127", "-15 to 15"]
 }
+
+const rate = 48000.0
+const typed_rate: F64 = 48000.0
+const nyquist = rate / 2.0
+const typed_nyquist = typed_rate / 2.0
+const steps: Int = 30
+const limit = min(steps / 2, 99)
+const doubled = 500ms * 2
+const names: List<Text> = ["a", "b"]
+const count = names.size
+
+data Read { freq: F64, offset: F64, gain: i8, pan: i8, hold: Duration, fixed: i8 }
+  where 20.0 <= freq <= nyquist,
+    -typed_rate <= offset <= typed_rate,
+    -limit <= gain <= limit + 1,
+    pan >= -limit and pan <= limit,
+    -longest <= hold <= longest,
+    fixed == limit
+
+data Unread { freq: F64, hold: Duration, pick: u8, inner: Pair, halved: F64, gain: i8, wide: i8 }
+  where 20.0 <= freq <= typed_nyquist,
+    0s <= hold <= doubled,
+    pick < count,
+    1 <= inner.ratio <= limit,
+    20.0 <= halved <= rate / 2.0,
+    -limit <= gain <= limit and pick >= 1,
+    20 <= Int(wide)
+
+test "the bounds that README.md says are read" {
+  expect ranges<Read>() == [
+    "20.0 to 24000", "-48000 to 48000", "-15 to 16", "-15 to 15", "-2500ms to 2500ms", "15 to 15",
+  ]
+}
+
+test "and those that it says aren't" {
+  expect ranges<Unread>() == [
+    "at least 20.0",
+    "at least 0s",
+    "1 to 255",
+    "{Int.min_value()} to {Int.max_value()}",
+    "1 to 255",
+    "unlimited",
+    "-128 to 127",
+    "-128 to 127",
+  ]
+}
