@@ -63,6 +63,7 @@
 - A value moves just once each time. If a field has been renamed twice, both of its old paths need the latest name.
 - A value doesn't move to a path that the strip came with a value for, even if that one moves away. If two would move to one path, the earlier rename wins. The loser stays at its old path, and doesn't try a shorter rename.
 - A variant, an optional or a List stays if the strip came with another field's value at or below its new path, even one that moves away, or if an earlier rename moves one there. Once it has moved, no other field's value moves in below it. Whatever was stored below its old path counts as its own.
+- One that the strip came with at its new path hasn't moved, so a value may still move to a free path below it. That includes one that moved before the scene was saved.
 - If a variant, an optional or a List stays, so does what it holds, apart from anything that has a longer old path of its own.
 - Nothing moves in a stored strip that has a value for every one of this build's fields, and none outside them, since this build may have stored it.
 - A table is refused as unknown if a new path isn't one of this build's field paths or parent paths. It's also refused for an empty old path, a `*` anywhere in either path, or the same old path twice. The refusal names the first such path in the table.

@@ -99,6 +99,12 @@ pub fn renamed<S: Recallable>(values: Values, renames: Renames<S>) -> Values {
     after[to] = values.value_at(index)
   }
 
+  // The proof passes without this step, but only after a long search.
+  prove every index in 0..values.size {
+    not is_carried(values, moved, values.key_at(index), after.key_at(index))
+      or is_taken_along(values, after, index)
+  }
+
   after
 }
 

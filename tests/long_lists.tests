@@ -128,7 +128,7 @@ test "a safe for each field of each channel is quick to put through a table" {
 
 data Slots<T> { slots: T }
 
-test "nor do a great many variants that each have another field in their way" {
+test "a great many variants with other fields in their way don't hold up a rename" {
   var stored = scenes.store(Slots { slots: List.filled(length, Point {}) })
   for index in 0..length { stored.values["old.{index}"] = :choice("rest") }
   expect scenes.rename(stored, Renames<Slots<(Event, Event)>>.of([("old", "slots")])) == stored
