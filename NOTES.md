@@ -1,9 +1,5 @@
 # Notes
 
-## Open questions
-- **Is it enough to quote the rule, for a bound that's worked out from a typed constant?** With `const rate: F64 = 48000.0` and `const nyquist = rate / 2.0`, the compiler doesn't tell the package nyquist's value. So `20.0 <= it <= nyquist` is listed as "at least 20.0", and 30000 is refused by quoting it. Without the `: F64`, it's 20.0 to 24000 in both. The only other way to find the bound is to run the strip's rules on made-up values, which could panic.
-- **Should a NaN that was stored as an F64 be recalled into an F32?** Here it's refused as inexact, and is held back even from a live NaN, though one NaN otherwise counts as the same as another.
-
 ## Rules that must always hold
 1. Whatever I leave out of the scope stays exactly as it was.
 2. A stored value that's out of range is never clamped or rounded. The recall of that strip is refused, and I'm told the path and the range, or the rule if its bound can't be read.
@@ -28,7 +24,7 @@
 - If a strip's rule panics, as `where gain.abs() <= 15` does on the lowest Int, the recall panics too, and doesn't reach the later channels.
 - A stored value whose path this build doesn't have is left out, and doesn't refuse the recall. So a renamed field counts as one that was removed and one that's new, unless the scene is put through a table of renames.
 - If the scene has no value for a variant or a List itself, it's kept whole, and anything stored below its path is reported as left out. So an array that has become a List isn't recalled.
-- A stored value of another kind refuses the recall, even a whole number for a float, since its unit may have changed too. A field may change between sizes of integer, sizes of float or numbers of decimal places, and then takes any stored value that it can hold exactly.
+- A stored value of another kind refuses the recall, even a whole number for a float, since its unit may have changed too. A field may change between sizes of integer, sizes of float or numbers of decimal places, and then takes any stored value that it can hold exactly. The exception is a NaN that was stored as an F64, which an F32 field refuses as inexact.
 - An F32 at the very end of a range may be outside it as an F64, as 0.7 is for `0.7 <= it`. It's then refused, and shown with all of its digits. An F64 that's at an F32 field's open bound is shown as that bound.
 - A variant's case is stored by its name, and one that this build lacks refuses the recall.
 - What a variant or a List holds is stored, and named in refusals, below the field's path, as in `insert.delay.time`, `gate.some.hold` or `groups.0`. A scope can't name those paths.
@@ -49,7 +45,7 @@
 - A negative channel is refused, whether I set, clear, ask or recall. A safe on a channel that the console lacks is kept, and does nothing.
 - What a safe covers is treated as out of scope. A bad stored value there refuses nothing, no rule is run on it, and nothing there is reported as missing from the scene or the strip. A safe can still get a strip refused, by a rule about several fields.
 - A recalled channel's report lists the fields that were held back, in the strip's order. They're in scope and safe, and the scene would have changed them or has a bad value for them. A variant, an optional or a List is listed by its own path.
-- A field isn't held back if the scene has its live value in another form, such as an F32 for an F64, or 1.50 for 1.5. A NaN is the same as any other, but -0.0 isn't the same as 0.0.
+- A field isn't held back if the scene has its live value in another form, such as an F32 for an F64, or 1.50 for 1.5. -0.0 isn't the same as 0.0. One NaN is the same as another, except that an F64's is a bad value for an F32 field, and so is held back even from a live NaN.
 - A chosen channel that's wholly safe counts as recalled, if the scene has it.
 - With 128 channels of 290 fields and ten safes on each, a full recall takes at most about three times as long as with none.
 
