@@ -1,6 +1,6 @@
 import json
 import scenes { Recalled, Scene, Scope, UnknownChannel }
-import ./console { Strip }
+import /tests/helpers/console { Strip }
 
 test "the equaliser and fader are recalled on the first eight channels" (
   before: [Strip; 10],

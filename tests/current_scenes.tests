@@ -1,7 +1,8 @@
 // The console puts every scene through the table, including those that this build stored. An old
 // path may still be in use, and a full recall has to give back the stored strip all the same.
 import scenes { Recalled, Renames, Scope, StoredStrip }
-import ./renamed_build { Insert, Tone }
+import /tests/helpers/inserts { Insert }
+import /tests/helpers/renamed_build { Tone }
 
 data Gain { level: Int = 0, on: Bool = false }
 

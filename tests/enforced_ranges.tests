@@ -1,7 +1,7 @@
 // The range that's listed for a field, and named in its refusals, is the one that its type
 // enforces.
 import scenes { Bound, Recallable, Refusal, Scope, Value }
-import ./console { Gain }
+import /tests/helpers/console { Gain }
 
 // The last whole number that's inside a bound.
 fn end_of(bound: Bound?, inward: i128) -> i128 {

@@ -1,10 +1,9 @@
 // Fields whose contents vary: optionals, variants that hold values, and lists.
 import scenes { Recallable, Recalled, Refusal, Scope }
-import ./console { Gain }
+import /tests/helpers/console { Gain }
+import /tests/helpers/inserts { Gate, RackInsert }
 
-pub data Gate { threshold: Gain = 0, hold: u8 = 50 }
-pub type Insert = off | gate(Gate) | delay(time: u16, mix: u8)
-pub data Rack { insert: Insert = :off, trim: Gain? = none, gates: List<Gate> = [] }
+data Rack { insert: RackInsert = :off, trim: Gain? = none, gates: List<Gate> = [] }
 
 test "each is one field" {
   expect scenes.paths<Rack>() == ["insert", "trim", "gates"]

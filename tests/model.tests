@@ -1,6 +1,7 @@
 // Compares recalls of damaged scenes with a plain model, which has Strip's limits written by hand.
 import scenes { Reason, Recalled, Refusal, Scope, Value }
-import ./console { Strip }
+import /tests/helpers/console { Strip }
+import /tests/helpers/models { is_chosen, summary }
 
 type Pick = Int where 0 <= it < 100
 type Nearby = Int where -20 <= it <= 70
@@ -34,11 +35,6 @@ fn range(path: Str) -> Str {
   }
 }
 
-pub fn is_chosen(path: Str, chosen: [Text]) -> Bool {
-  names = path.split('.').list()
-  any depth in 1..=names.size { chosen.has(names[..depth].join(".")) }
-}
-
 // The values that the strip should have, and each refusal that would be right. The reasons are as
 // they print, since a NaN doesn't equal itself.
 fn model(
@@ -61,8 +57,6 @@ fn model(
 
   (after, refusals)
 }
-
-pub fn summary(path: Str, reason: Reason, limits: Str) -> Text { "{path}, {reason}, {limits}" }
 
 test "any scope of a damaged scene matches the model" (
   before: Strip,

@@ -1,6 +1,6 @@
 import json
 import scenes { Recalled, Refusal, Scope, StoredStrip }
-import ./console { Band, Strip }
+import /tests/helpers/console { Band, Strip }
 
 // An earlier build of Strip. It had wider gains, two bands, a pad, and no filters. Its fields and
 // its shapes were in another order.

@@ -1,7 +1,7 @@
 // Programs from before there were safes have to build unchanged, and get the same answers. A new
 // field or case in any of these types would break one that's written like this.
 import scenes { Recalled, Scope }
-import ./console { Strip }
+import /tests/helpers/console { Strip }
 
 test "a scope can be taken apart, compared and used as a key" {
   scope = Scope<Strip>.of(["fader", "eq", "fader"])

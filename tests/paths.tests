@@ -1,5 +1,5 @@
 import scenes
-import ./console { Strip }
+import /tests/helpers/console { Strip }
 
 test "a strip's paths follow its declaration" {
   expect scenes.paths<Strip>() == [

@@ -1,37 +1,36 @@
 import scenes { Outcome, Recalled, Scope, UnknownPath }
-import ./show { Insert, Strip, before, saved, sends }
+import /tests/helpers/inserts { Insert }
+import /tests/helpers/models { spellings }
+import /tests/helpers/show { Strip, before, saved, sends, unknown_paths }
 
-fn recalled(chosen: Str) -> Strip {
+fn recall_just(chosen: Str) -> Strip {
   var live = before()
   expect scenes.recall(edit live, scenes.store(saved()), Scope.of([chosen])) == Recalled {}
   live
 }
 
 test "a pattern recalls every send's level" {
-  expect recalled("sends.*.level") == Strip { ..before(), sends: sends([-10, -20, 0], false) }
+  expect recall_just("sends.*.level") == Strip { ..before(), sends: sends([-10, -20, 0], false) }
 }
 
 test "a star stands for just one name" {
   var expected = before()
   expected.eq.on = false
-  expect recalled("*.on") == expected
+  expect recall_just("*.on") == expected
 }
 
 test "a pattern may fit a parent, but never an item of a List" {
   var expected = before()
   expected.sends[0] = saved().sends[0]
-  expect recalled("*.0") == expected
+  expect recall_just("*.0") == expected
 }
 
-test "a star alone covers every field, with all that it holds" { expect recalled("*") == saved() }
-
-pub const unknown: List<Text> = [
-  "groups.*", "insert.*", "se*", "sends.*.gain", "insert.*.time", "*.delay", "fader.*", "*.", ".*",
-  "**", "*s", "*.*.*.*", "sends.*.", "sends..*", "*.00", "*.3", "", "groups.0",
-]
+test "a star alone covers every field, with all that it holds" {
+  expect recall_just("*") == saved()
+}
 
 test "a pattern that fits nothing is refused" {
-  wrong = each(unknown)
+  wrong = each(unknown_paths)
   expect Scope<Strip>.of(["fader", wrong]) fails UnknownPath { path } and path == wrong
 }
 
@@ -52,13 +51,6 @@ test "a pattern doesn't fit a path that only the scene has" {
     == ["eq.pad", "sends.0.pan", "sends.3.level"]
 }
 
-// Each way of writing a path with some of its names as stars.
-pub fn spellings(path: Str) -> List<Text> {
-  (first, rest) = path.cut('.')
-  endings = spellings(rest else return [first, "*"])
-  endings.flat_map(ending => ["{first}.{ending}", "*.{ending}"])
-}
-
 test "each pattern means what listing the paths that it fits would" {
   named = scenes.paths<Strip>() + scenes.parent_paths<Strip>()
   keys = named + scenes.store(saved()).values.keys() + ["pad", "eq.pad", "sends.3.on", "fader.0"]
@@ -73,11 +65,11 @@ test "each pattern means what listing the paths that it fits would" {
     listed = Scope<Strip>.of(fitted)
     expect keys.all(key => scope.covers(key) == listed.covers(key))
 
-    expect outcome(scope) == outcome(listed)
+    expect cue_one_channel(scope) == cue_one_channel(listed)
   }
 }
 
-fn outcome(scope: Scope<Strip>) -> (List<Outcome>, Strip) {
+fn cue_one_channel(scope: Scope<Strip>) -> (List<Outcome>, Strip) {
   var console = [before()]
   outcomes = scenes.recall_scene(edit console, scenes.store_scene([saved()]), [0], scope)
   (outcomes, console[0])

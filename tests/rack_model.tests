@@ -1,11 +1,11 @@
 // Compares recalls of damaged scenes with a plain model of a strip whose contents vary. The model
 // follows NOTES.md, and has each path, limit and default written by hand.
 import scenes { Reason, Recalled, Refusal, Scope, Value }
-import ./console { Gain }
-import ./inserts { Gate, Insert }
-import ./model { is_chosen, summary }
+import /tests/helpers/console { Gain }
+import /tests/helpers/inserts { Gate, RackInsert }
+import /tests/helpers/models { is_chosen, summary }
 
-data Rack { insert: Insert, trim: Gain?, gates: List<Gate>, sends: List<i8>, pan: (i8, i8) }
+data Rack { insert: RackInsert, trim: Gain?, gates: List<Gate>, sends: List<i8>, pan: (i8, i8) }
   where every send in sends { send <= 60 } and -9 <= pan.0
 
 type Model {
@@ -66,7 +66,7 @@ fn Model.gate(edit self, path: Str, live: Gate?) -> Gate {
   }
 }
 
-fn Model.insert(edit self, live: Insert) -> Insert {
+fn Model.insert(edit self, live: RackInsert) -> RackInsert {
   match @choice("insert", ["off", "gate", "delay"]) {
     none => live
     "off" => :off

@@ -1,5 +1,5 @@
 import scenes { Bound, Range, Recallable }
-import ./console { Gain, Strip }
+import /tests/helpers/console { Gain, Strip }
 
 fn range_of<S: Recallable>(path: Str) -> Range {
   scenes.fields<S>().first_where(field => field.path == path)?.range else panic("no such field")

@@ -1,5 +1,5 @@
 import scenes { Recallable, Scope }
-import ./console { Exotic, Strip }
+import /tests/helpers/console { Exotic, Strip }
 
 test "the equaliser and fader are recalled, and nothing else" (before: Strip, saved: Strip) {
   var live = before

@@ -1,13 +1,6 @@
 import scenes { Recallable, Refusal, Scope, Value }
-import ./console { Exotic, Filters, Gain, Preamp, Strip }
-
-// Recalls a strip with one value replaced, and returns the refusal's message.
-pub fn outcome<S: Recallable>(strip: S, path: Str, take value: Value) -> Text {
-  var live = strip, stored = scenes.store(strip)
-  stored.values[path] = value
-  _ = scenes.recall(edit live, stored, Scope.full()) catch refusal { return "{refusal}" }
-  "recalled"
-}
+import /tests/helpers/calls { answer_to }
+import /tests/helpers/console { Exotic, Filters, Gain, Preamp, Strip }
 
 test "a value out of range is refused, and nothing at all changes" (before: Strip, saved: Strip) {
   var live = before, stored = scenes.store(saved)
@@ -29,48 +22,48 @@ test "a range includes its ends, and nothing beyond them" {
     "eq.bands.0.gain: {gain} is outside its range, -15 to 15"
   }
 
-  expect outcome(Strip {}, "eq.bands.0.gain", :whole(gain)) == expected
+  expect answer_to(Strip {}, "eq.bands.0.gain", :whole(gain)) == expected
 }
 
 test "the range that's named is the field's whole range, whichever limit was passed" {
   gain = each(-1, 61, 256, 1 << 40)
-  expect outcome(Strip {}, "preamp.gain", :whole(gain))
+  expect answer_to(Strip {}, "preamp.gain", :whole(gain))
     == "preamp.gain: {gain} is outside its range, 0 to 60"
 }
 
 test "floats, decimals, durations and distinct numbers have ranges too" {
   level = each(10.000001, F64.infinity(), 0.0 / 0.0)
-  expect outcome(Strip {}, "fader", :real(level))
+  expect answer_to(Strip {}, "fader", :real(level))
     == "fader: {level} is outside its range, -90.0 to 10.0"
-  expect outcome(Exotic {}, "trim", :decimal("18.1"))
+  expect answer_to(Exotic {}, "trim", :decimal("18.1"))
     == "trim: 18.1 is outside its range, -18 to 18"
-  expect outcome(Exotic {}, "pitch", :whole(19)) == "pitch: 19 is outside its range, 20 to 20000"
-  expect outcome(Exotic {}, "signed.0", :whole(128))
+  expect answer_to(Exotic {}, "pitch", :whole(19)) == "pitch: 19 is outside its range, 20 to 20000"
+  expect answer_to(Exotic {}, "signed.0", :whole(128))
     == "signed.0: 128 is outside its range, -128 to 127"
 
   micros = each(49, Int.max_value())
-  expect outcome(Exotic {}, "attack", :microseconds(micros))
+  expect answer_to(Exotic {}, "attack", :microseconds(micros))
     == "attack: {micros}us is outside its range, 50us to 200ms"
 }
 
 test "a value is never rounded" {
-  expect outcome(Exotic {}, "trim", :decimal("1.50")) == "recalled"
-  expect outcome(Exotic {}, "trim", :decimal("19.25"))
+  expect answer_to(Exotic {}, "trim", :decimal("1.50")) == "recalled"
+  expect answer_to(Exotic {}, "trim", :decimal("19.25"))
     == "trim: 19.25 can't be held exactly (its range is -18 to 18)"
 
-  expect outcome(Exotic {}, "width", :real(0.25)) == "recalled"
-  expect outcome(Exotic {}, "width", :real(0.1)) == "width: 0.1 can't be held exactly"
+  expect answer_to(Exotic {}, "width", :real(0.25)) == "recalled"
+  expect answer_to(Exotic {}, "width", :real(0.1)) == "width: 0.1 can't be held exactly"
 }
 
 test "a value of another kind is refused" {
-  expect outcome(Strip {}, "eq.on", :whole(1)) == "eq.on: 1 is the wrong kind of value"
-  expect outcome(Strip {}, "fader", :whole(-60))
+  expect answer_to(Strip {}, "eq.on", :whole(1)) == "eq.on: 1 is the wrong kind of value"
+  expect answer_to(Strip {}, "fader", :whole(-60))
     == "fader: -60 is the wrong kind of value (its range is -90.0 to 10.0)"
 
   other = each("trim", "attack", "width")
-  expect outcome(Exotic {}, other, :whole(1)).starts_with("{other}: 1 is the wrong kind of value")
+  expect answer_to(Exotic {}, other, :whole(1)).starts_with("{other}: 1 is the wrong kind of value")
 
-  expect outcome(Strip {}, "eq.bands.1.shape", :choice("tilt"))
+  expect answer_to(Strip {}, "eq.bands.1.shape", :choice("tilt"))
     == "eq.bands.1.shape: there's no choice called tilt"
 }
 
@@ -107,13 +100,14 @@ data Fussy { label: Text = "", step: Detent = 0, quiet: Quiet = Preamp {}, a: In
   where label.size <= 4, a == b
 
 test "any other rule is named by its source" {
-  expect outcome(Fussy {}, "label", :text("Snare"))
+  expect answer_to(Fussy {}, "label", :text("Snare"))
     == "label: the recall would break the rule `label.size <= 4`"
 
-  expect outcome(Fussy {}, "step", :whole(4))
+  expect answer_to(Fussy {}, "step", :whole(4))
     == "step: the recall would break the rule `it % 3 == 0`"
 
-  expect outcome(Fussy {}, "a", :whole(1)) == "the strip: the recall would break the rule `a == b`"
+  expect answer_to(Fussy {}, "a", :whole(1))
+    == "the strip: the recall would break the rule `a == b`"
 }
 
 data Pair { gain: Int = 0, ratio: u8 = 1 }
@@ -125,18 +119,18 @@ data Listed { pairs: List<Pair> = [Pair {}; 2].list() } where pairs.all(pair => 
 test "the field is named however its range is written" {
   gain = each(i128(-16), 16, 1 << 70)
   problem = "{gain} is outside its range, -15 to 15"
-  expect outcome(Joined {}, "gain", :whole(gain)) == "gain: {problem}"
-  expect outcome(Nested {}, "inner.gain", :whole(gain)) == "inner.gain: {problem}"
-  expect outcome(Repeated {}, "gains.1", :whole(gain)) == "gains.1: {problem}"
+  expect answer_to(Joined {}, "gain", :whole(gain)) == "gain: {problem}"
+  expect answer_to(Nested {}, "inner.gain", :whole(gain)) == "inner.gain: {problem}"
+  expect answer_to(Repeated {}, "gains.1", :whole(gain)) == "gains.1: {problem}"
 }
 
 test "so is a later field, or one in a List or a refined record" {
   ratio = each(21, 256)
-  expect outcome(Joined {}, "ratio", :whole(ratio))
+  expect answer_to(Joined {}, "ratio", :whole(ratio))
     == "ratio: {ratio} is outside its range, 1 to 20"
-  expect outcome(Listed {}, "pairs.1.ratio", :whole(ratio))
+  expect answer_to(Listed {}, "pairs.1.ratio", :whole(ratio))
     == "pairs.1.ratio: {ratio} is outside its range, 0 to 20"
-  expect outcome(Fussy {}, "quiet.gain", :whole(31))
+  expect answer_to(Fussy {}, "quiet.gain", :whole(31))
     == "quiet.gain: 31 is outside its range, 0 to 30"
 }
 
@@ -146,7 +140,7 @@ pub type Claimed { gain: Int = 0, ratio: Int = 1 }
 pub Claimed is Recallable { may read, build }
 
 test "a claim gives a range too" {
-  expect outcome(Claimed {}, "gain", :whole(16)) == "gain: 16 is outside its range, -15 to 15"
+  expect answer_to(Claimed {}, "gain", :whole(16)) == "gain: 16 is outside its range, -15 to 15"
 }
 
 type Tenths = Decimal(1)
@@ -170,7 +164,7 @@ test "of the fields that share a rule, the one that's outside its range is named
     ("last", :real(0.0 / 0.0)),
   )
 
-  expect outcome(Edges {}, path, value).starts_with("{path}: {value} is outside its range")
+  expect answer_to(Edges {}, path, value).starts_with("{path}: {value} is outside its range")
 }
 
 data Trimmed { gains: [Int; 1] = [0], sends: List<Int> = [0], ratio: Int = 1 }
@@ -193,12 +187,12 @@ data Named { inner: Pair = Pair {}, gains: [Int; 2] = [0; 2], tags: List<u8> = [
     tags.size <= 0 and level >= 0
 
 test "a rule whose range can't be read names the part of the strip that it's about" {
-  expect outcome(Named {}, "inner.gain", :whole(16)).starts_with(
+  expect answer_to(Named {}, "inner.gain", :whole(16)).starts_with(
     "inner.gain: the recall would break the rule `-limit <= inner.gain <= limit and level <= 9`"
   )
 
-  expect outcome(Named {}, "level", :whole(10)) == "level: 10 is outside its range, 0 to 9"
-  expect outcome(Named {}, "gains.1", :whole(16)).starts_with("gains: the recall would break")
+  expect answer_to(Named {}, "level", :whole(10)) == "level: 10 is outside its range, 0 to 9"
+  expect answer_to(Named {}, "gains.1", :whole(16)).starts_with("gains: the recall would break")
 
   var live = Named {}, stored = scenes.store(Named {})
   stored.values["tags"] = :count(1)
@@ -212,15 +206,15 @@ type Tame = Pair where it.is_tame() and it.ratio % 2 == 1
 data Holder { pair: Tame = Pair {} }
 
 test "a rule that calls a method may be about any of its record" {
-  expect outcome(Holder {}, "pair.gain", :whole(16)).starts_with("pair: the recall would break")
+  expect answer_to(Holder {}, "pair.gain", :whole(16)).starts_with("pair: the recall would break")
 }
 
 data Vague { gain: Int = 0, is_on: Bool = true, tap: Int? = none, inner: Pair = Pair {} }
   where is_on and gain <= 9, tap is none and gain >= -9, 1 <= inner.gain + inner.ratio
 
 test "a rule that isn't a range names the fields that it reads" {
-  expect outcome(Vague {}, "is_on", :flag(false)).starts_with("is_on: the recall would break")
-  expect outcome(Vague {}, "inner.gain", :whole(-1)).starts_with("inner: the recall would break")
+  expect answer_to(Vague {}, "is_on", :flag(false)).starts_with("is_on: the recall would break")
+  expect answer_to(Vague {}, "inner.gain", :whole(-1)).starts_with("inner: the recall would break")
 
   var live = Vague {}, stored = scenes.store(Vague {})
   stored.values["tap"] = :choice("some")
@@ -232,7 +226,7 @@ data Crossed { low: u16 = 20, high: u16 = 2000 } where low < high, 20 <= low <= 
 data Tight { filters: Filters = Filters {} } where filters.low <= 400
 
 test "a value that's out of range is named, even if it breaks another rule first" {
-  expect outcome(Crossed {}, "low", :whole(5000)) == "low: 5000 is outside its range, 20 to 400"
-  expect outcome(Tight {}, "filters.low", :whole(30_000))
+  expect answer_to(Crossed {}, "low", :whole(5000)) == "low: 5000 is outside its range, 20 to 400"
+  expect answer_to(Tight {}, "filters.low", :whole(30_000))
     == "filters.low: 30000 is outside its range, 0 to 400"
 }

@@ -1,5 +1,6 @@
 import scenes { BadRename, Renames, UnknownPath }
-import ./renamed_build { Insert, Strip }
+import /tests/helpers/inserts { Insert }
+import /tests/helpers/renamed_build { Strip }
 
 test "a new path may be a field's or a parent's, and an old one may be anything else" {
   _ = Renames<Strip>.of([])

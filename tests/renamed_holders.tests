@@ -1,7 +1,8 @@
 // A variant, an optional or a List keeps what it holds, whether it moves or stays.
 import scenes { Recallable, Recalled, Renames, Scope, StoredStrip }
-import ./renamed_build { Insert, Strip, Tone }
-import ./renamed_fields { recalled }
+import /tests/helpers/calls { recall_renamed }
+import /tests/helpers/inserts { Insert }
+import /tests/helpers/renamed_build { Strip, Tone }
 
 data One<T> { now: T }
 data Before<T> { before: T }
@@ -85,26 +86,27 @@ data Crowded { sends: [Int; 2] = [1, 2], extra: List<Int> = [7, 8, 9] }
 data Paired { pair: [Int; 2] = [1, 2], extra: List<Int> = [7, 8, 9] }
 
 test "a List stays if the strip came with another field below its new path" {
-  (live, report) = recalled(Sends {}, Crowded {}, [("extra", "sends")])
-  expect live.sends == [0, 0] and report == recalled(Sends {}, Crowded {}, []).1
+  (live, report) = recall_renamed(Sends {}, Crowded {}, [("extra", "sends")])
+  expect live.sends == [0, 0] and report == recall_renamed(Sends {}, Crowded {}, []).1
 }
 
 test "so it does if an earlier rename moves one there" {
-  expect recalled(Sends {}, Paired {}, [("pair", "sends"), ("extra", "sends")]).0.sends == [0, 0]
+  expect recall_renamed(Sends {}, Paired {}, [("pair", "sends"), ("extra", "sends")]).0.sends
+    == [0, 0]
 }
 
 test "once a List has moved, nothing else moves in below it" {
   table = [("extra", "sends"), ("pair", "sends")]
-  expect recalled(Sends {}, Paired {}, table)
+  expect recall_renamed(Sends {}, Paired {}, table)
     == (Sends { sends: [7, 8, 9] }, Recalled { not_in_strip: ["pair.0", "pair.1"] })
 
-  expect recalled(Sends {}, Paired { extra: [7] }, table)
+  expect recall_renamed(Sends {}, Paired { extra: [7] }, table)
     == (Sends { sends: [7] }, Recalled { not_in_strip: ["pair.0", "pair.1"] })
 }
 
 test "a variant isn't kept from its new path by what it holds itself" {
   delay = Insert.delay(time: 250)
-  expect recalled(One<Insert> { now: :off }, One { now: Before { before: delay } }, [
+  expect recall_renamed(One<Insert> { now: :off }, One { now: Before { before: delay } }, [
     ("now.before", "now"),
   ]) == (One { now: delay }, Recalled {})
 }
@@ -112,7 +114,7 @@ test "a variant isn't kept from its new path by what it holds itself" {
 test "an optional that has become a record still gives it its settings" {
   table = [("before", "now"), ("before.some", "now")].list()
   tone = Tone { on: false, low: 5 }
-  expect recalled(
+  expect recall_renamed(
     One { now: Tone {} },
     Before<Tone?> { before: tone },
     each(table, table.reversed()),

@@ -1,6 +1,6 @@
 // Which paths a table moves, and where to.
 import scenes { Renames, StoredStrip, Value }
-import ./renamed_build { Strip }
+import /tests/helpers/renamed_build { Strip }
 
 // Takes and returns paths with spaces between them. Each value has to keep its place.
 fn moved(paths: Str, renames: [(Str, Str)]) -> Text {

@@ -1,8 +1,7 @@
 // A show's saved safes are opened by a build that has moved their fields.
 import json
-import scenes {
-  Recallable, RecalledWithSafes, Renames, Safe, Safes, Scope, StoredSafes, UnknownSafes,
-}
+import scenes { RecalledWithSafes, Renames, Safe, Safes, Scope, StoredSafes, UnknownSafes }
+import /tests/helpers/calls { load_renamed, safe_fields }
 
 data OldPreamp { gain: Int = 40, phantom: Bool = true }
 data OldStrip { preamp: OldPreamp = OldPreamp {}, mic_trim: Int = 3, fader: Int = -6 }
@@ -12,12 +11,8 @@ data Strip { preamp: Preamp = Preamp {}, phantom: Bool = false, trim: Int = 0, f
 
 const usual: List<(Str, Str)> = [("preamp.phantom", "phantom"), ("mic_trim", "trim")]
 
-pub fn opened<S: Recallable>(saved: [Safe], renames: [(Str, Str)]) -> Safes<S> {
-  Safes<S>.load(scenes.rename_safes(StoredSafes { safes: saved }, Renames<S>.of(renames)))
-}
-
 test "an old scene doesn't switch on phantom power that has moved out of a safe preamp" {
-  safes = opened<Strip>([:every_channel(each("preamp", "preamp.*"))], usual)
+  safes = load_renamed<Strip>([:every_channel(each("preamp", "preamp.*"))], usual)
   stored = scenes.rename(scenes.store(OldStrip {}), Renames<Strip>.of(usual))
 
   var live = Strip {}
@@ -28,7 +23,7 @@ test "an old scene doesn't switch on phantom power that has moved out of a safe 
 
 test "each safe follows its fields on its own channels" {
   preamp = each("preamp", "preamp.*")
-  safes = opened<Strip>([:one_channel(0, preamp), :every_channel("mic_trim")], usual)
+  safes = load_renamed<Strip>([:one_channel(0, preamp), :every_channel("mic_trim")], usual)
   expect safes.list()
     == [:one_channel(0, preamp), :one_channel(0, "phantom"), :every_channel("trim")]
 
@@ -45,7 +40,7 @@ test "each safe follows its fields on its own channels" {
 
 test "a safe that still covers nothing fails the load, and is listed as it was saved" {
   wrong = each(Safe.one_channel(1, "hum"), :one_channel(-1, "mic_trim"), :every_channel(""))
-  expect opened<Strip>(
+  expect load_renamed<Strip>(
     [:one_channel(0, "preamp"), :every_channel("mic_trim"), wrong],
     usual,
   ) fails UnknownSafes { safes } and safes == [wrong]
@@ -55,14 +50,10 @@ data Band { gain: Int, q: Int }
 data Tone<n> { bands: [Band; n] }
 data Toned<n> { tone: Tone<n> }
 
-fn safe_fields<S: Recallable>(safes: Safes<S>, channel: Int) -> List<Text> {
-  scenes.paths<S>().filter(field => safes.is_safe(channel, field))
-}
-
 test "a pattern follows its array, and is the same once it's been saved and opened again" {
   table = [("eq", "tone.bands")]
-  once = opened<Toned<2>>([:every_channel("eq.*.gain")], table)
-  twice = opened<Toned<2>>(json.decode<StoredSafes>(json.encode(once.store())).safes, table)
+  once = load_renamed<Toned<2>>([:every_channel("eq.*.gain")], table)
+  twice = load_renamed<Toned<2>>(json.decode<StoredSafes>(json.encode(once.store())).safes, table)
 
   channel = each(0, 1, 127)
   expect safe_fields(once, channel) == ["tone.bands.0.gain", "tone.bands.1.gain"]
@@ -71,19 +62,19 @@ test "a pattern follows its array, and is the same once it's been saved and open
 
 test "a parent or a pattern that has moved still covers what a later build adds" {
   (before, after) = each(("eq", "tone.bands"), ("eq.*.gain", "tone.bands.*.gain"))
-  safes = opened<Toned<2>>([:every_channel(before)], [("eq", "tone.bands")])
+  safes = load_renamed<Toned<2>>([:every_channel(before)], [("eq", "tone.bands")])
   expect safes.list() == [:every_channel(after)]
   expect Safes<Toned<3>>.load(safes.store()).is_safe(0, "tone.bands.2.gain")
 }
 
 test "a safe on an old path that's still in use protects both fields" {
-  expect safe_fields(opened<Strip>([:every_channel("fader")], [("fader", "trim")]), 0)
+  expect safe_fields(load_renamed<Strip>([:every_channel("fader")], [("fader", "trim")]), 0)
     == ["trim", "fader"]
 }
 
 data Optioned { preamp: Preamp, dynamics: Preamp? }
 
 test "a pattern stops covering a record that has become an optional" {
-  expect safe_fields(opened<Optioned>([:every_channel("*.gain")], [("comp", "dynamics")]), 0)
+  expect safe_fields(load_renamed<Optioned>([:every_channel("*.gain")], [("comp", "dynamics")]), 0)
     == ["preamp.gain"]
 }

@@ -1,7 +1,8 @@
 // Wherever a table really moves a value, the safes that covered it have to cover it there, and they
 // mustn't cover any other field. There are few names, so that paths often overlap.
 import scenes { BadRename, Renames, Safe, StoredStrip, UnknownSafes, Value }
-import ./renamed_safes { opened }
+import /tests/helpers/calls { load_renamed }
+import /tests/helpers/models { picked }
 
 data Pair { a: Int = 0, b: List<Int> = [] }
 data Nest { a: Pair = Pair {}, c: Int = 0 }
@@ -23,15 +24,15 @@ fn paths_of(words: [Text], depth: Int) -> List<Text> {
   all
 }
 
-fn is_under(at: Str, chosen: Str) -> Bool {
+fn starts_like(at: Str, chosen: Str) -> Bool {
   (names, wanted) = (at.split('.').list(), chosen.split('.').list())
   wanted.size <= names.size and every index, name in wanted { name == "*" or name == names[index] }
 }
 
 fn covers(safe: Safe, channel: Int, at: Str) -> Bool {
   match safe {
-    :every_channel(chosen) => is_under(at, chosen)
-    :one_channel(only, chosen) => only == channel and is_under(at, chosen)
+    :every_channel(chosen) => starts_like(at, chosen)
+    :one_channel(only, chosen) => only == channel and starts_like(at, chosen)
     :whole_channel(only) => only == channel
   }
 }
@@ -56,7 +57,7 @@ fn expect_followed(renames: [(Str, Str)], shows: [List<Safe>]) {
       )
     )
 
-    safes = opened<Strip>(saved, renames) catch UnknownSafes(failure) {
+    safes = load_renamed<Strip>(saved, renames) catch UnknownSafes(failure) {
       expect failure.safes == unknown
       continue
     }
@@ -74,8 +75,6 @@ type Pick = Int where 0 <= it < 1000
 type Channel = Int where -1 <= it <= 1
 type Place = everywhere(Pick) | on(Channel, Pick) | whole(Channel)
 type Few<T> = List<T> where it.size <= 4
-
-fn picked(list: [Text], pick: Pick) -> Str { list[pick % list.size] }
 
 test "any safes follow any table" (drawn: Few<(Pick, Pick)>, places: Few<Place>) {
   saved: List<Safe> = places.map(place => match place {

@@ -2,7 +2,8 @@
 import bytes
 import json
 import scenes { Outcome, Recalled, RecalledWithSafes, Renames, Safes, Scene, Scope }
-import ./renamed_build { Insert, Strip, Tone }
+import /tests/helpers/inserts { Insert }
+import /tests/helpers/renamed_build { Strip, Tone }
 
 data OldEqualiser { on: Bool = false, low: Int = 2000, hpf: Int = 80 }
 
@@ -34,25 +35,28 @@ const complete: Outcome = :recalled(Recalled {})
 
 fn old_scene() -> Scene { scenes.store_scene([OldStrip {}; 2]) }
 
-fn through(scene: Scene, renames: [(Str, Str)] = usual) -> Scene {
+fn renamed_scene(scene: Scene, renames: [(Str, Str)] = usual) -> Scene {
   scenes.rename_scene(scene, Renames<Strip>.of(renames))
 }
 
-fn cue(scene: Scene, scope: Scope<Strip> = Scope.full()) -> (List<Outcome>, [Strip; 2]) {
+fn cue_both_channels(
+  scene: Scene,
+  scope: Scope<Strip> = Scope.full(),
+) -> (List<Outcome>, [Strip; 2]) {
   var console = [Strip {}; 2]
   outcomes = scenes.recall_scene(edit console, scene, [0, 1], scope)
   (outcomes, console)
 }
 
 test "an old scene follows the renames, and still does once it's been saved and loaded" {
-  renamed = through(old_scene())
+  renamed = renamed_scene(old_scene())
   scene = each(
     renamed,
     json.decode<Scene>(json.encode(renamed)),
     bytes.try_decode<Scene>(bytes.encode(renamed)) else panic("it was just encoded"),
   )
 
-  expect cue(scene) == ([complete, complete], [followed, followed])
+  expect cue_both_channels(scene) == ([complete, complete], [followed, followed])
 }
 
 test "so does one stored strip" {
@@ -64,19 +68,20 @@ test "so does one stored strip" {
 
 test "the original scene, or an empty table, recalls only the fields that kept their names" {
   original = old_scene()
-  expect through(original) != original and original == old_scene()
-  expect cue(each(original, through(original, []))).1 == [Strip { eq_linked: true, fader: -6 }; 2]
+  expect renamed_scene(original) != original and original == old_scene()
+  expect cue_both_channels(each(original, renamed_scene(original, []))).1
+    == [Strip { eq_linked: true, fader: -6 }; 2]
 }
 
 test "a scope uses the new paths" {
-  expect cue(through(old_scene()), Scope.of(["tone"]))
+  expect cue_both_channels(renamed_scene(old_scene()), Scope.of(["tone"]))
     == ([complete, complete], [Strip { tone: followed.tone }; 2])
 }
 
 test "so does a safe" {
   var console = [Strip {}; 2], safes = Safes<Strip>()
   safes.set(:one_channel(1, "gain"))
-  scene = through(old_scene())
+  scene = renamed_scene(old_scene())
   expect scenes.recall_scene_with_safes(edit console, scene, [0, 1], Scope.full(), safes)
     == [:recalled(RecalledWithSafes {}), :recalled(RecalledWithSafes { held_back: ["gain"] })]
 
@@ -84,7 +89,8 @@ test "so does a safe" {
 }
 
 test "so does a refusal" {
-  (outcomes, console) = cue(through(scenes.store_scene([OldStrip { preamp: 99 }, OldStrip {}])))
+  (outcomes, console) =
+    cue_both_channels(renamed_scene(scenes.store_scene([OldStrip { preamp: 99 }, OldStrip {}])))
   expect outcomes[0] is :refused(refusal)
     and "{refusal}" == "gain: 99 is outside its range, 0 to 60"
 
@@ -99,7 +105,7 @@ test "so does a report" {
   }
 
   report: Outcome = :recalled(Recalled { not_in_scene: ["tone.on"], not_in_strip: ["tone.pad"] })
-  expect cue(through(scene))
+  expect cue_both_channels(renamed_scene(scene))
     == ([report, report], [Strip { ..followed, tone: Tone { on: true, low: 2000 } }; 2])
 }
 
@@ -108,7 +114,8 @@ test "a value doesn't replace one that's stored at its new path" {
   for edit strip in scene.strips { strip.values["gain"] = :whole(30) }
 
   report: Outcome = :recalled(Recalled { not_in_strip: ["preamp"] })
-  expect cue(through(scene)) == ([report, report], [Strip { ..followed, gain: 30 }; 2])
+  expect cue_both_channels(renamed_scene(scene))
+    == ([report, report], [Strip { ..followed, gain: 30 }; 2])
 }
 
 test "the earlier rename wins, whichever value was stored first" {
@@ -119,7 +126,7 @@ test "the earlier rename wins, whichever value was stored first" {
   }
 
   scene.strips[0].values["preamp"] = :whole(40)
-  expect cue(through(scene, usual + [("pre", "gain")]))
+  expect cue_both_channels(renamed_scene(scene, usual + [("pre", "gain")]))
     == (
       [:recalled(Recalled { not_in_strip: ["pre"] }), complete],
       [followed, Strip { ..followed, gain: 10 }],
@@ -127,5 +134,5 @@ test "the earlier rename wins, whichever value was stored first" {
 }
 
 test "a rename of a path that the scene lacks leaves it as it is" {
-  expect json.encode(through(old_scene(), [("hum", "low_cut")])) == json.encode(old_scene())
+  expect json.encode(renamed_scene(old_scene(), [("hum", "low_cut")])) == json.encode(old_scene())
 }

@@ -18,13 +18,13 @@ const named: List<Text> = fields + scenes.parent_paths<Strip>()
 
 fn names(at: Str) -> List<Text> { at.split('.').map(name => Text(name)) }
 
-fn is_under(at: [Text], parent: [Text]) -> Bool { at.first_items(parent.size) == parent }
+fn has_prefix(at: [Text], parent: [Text]) -> Bool { at.first_items(parent.size) == parent }
 
 // The position of the rename that's used for a path, and where that would take it.
 fn proposal(at: Str, renames: [Rename]) -> (Int, Text)? {
   var best: Int? = none
   for position, (from, _) in renames {
-    if not is_under(names(at), from) { continue }
+    if not has_prefix(names(at), from) { continue }
     if best is some(other) and renames[other].0.size > from.size { continue }
     best = position
   }
@@ -41,7 +41,7 @@ fn holders_of(at: Str, values: Map<Text, Value>, renames: [Rename]) -> List<Text
   values.keys().filter(
     other => is_holder(values[other])
       and other != at
-      and is_under(names(at), names(other))
+      and has_prefix(names(at), names(other))
       and proposal(other, renames)?.0 == proposal(at, renames)?.0
   )
 }
@@ -54,8 +54,8 @@ fn would_mix(
   renames: [Rename],
 ) -> Bool {
   is_holder(values[holder.0])
-    and is_under(names(other.1), names(holder.1))
-    and not is_under(names(other.0), names(holder.0))
+    and has_prefix(names(other.1), names(holder.1))
+    and not has_prefix(names(other.0), names(holder.0))
     and holders_of(holder.0, values, renames).is_empty()
 }
 
@@ -83,7 +83,7 @@ fn does_move(at: Str, values: Map<Text, Value>, renames: [Rename]) -> Bool {
 
 fn model(values: Map<Text, Value>, renames: [Rename]) -> List<(Text, Value)> {
   is_current = fields.all(field => values.has(field))
-    and values.all((at, _) => fields.any(field => is_under(names(at), names(field))))
+    and values.all((at, _) => fields.any(field => has_prefix(names(at), names(field))))
 
   values.map((at, value) => {
     if is_current or not does_move(at, values, renames) { return (at, value) }
@@ -97,13 +97,13 @@ fn expect_unmixed(before: Map<Text, Value>, after: Map<Text, Value>) {
   holders = before.filter((_, value) => is_holder(value)).keys()
   for holder, from in before.keys() {
     to = after.key_at(holder)
-    if from == to or holders.filter(other => is_under(names(from), names(other))) != [from] {
+    if from == to or holders.filter(other => has_prefix(names(from), names(other))) != [from] {
       continue
     }
 
     for index, at in after.keys() {
-      expect not is_under(names(at), names(to))
-        or is_under(names(before.key_at(index)), names(from))
+      expect not has_prefix(names(at), names(to))
+        or has_prefix(names(before.key_at(index)), names(from))
     }
   }
 }

@@ -1,6 +1,7 @@
 import scenes { NegativeChannel, Recallable, RecalledWithSafes, Refusal, Safes, Scope, Value }
-import ./console { Exotic }
-import ./show { Insert, Strip, before, safes_of, saved, sends }
+import /tests/helpers/console { Exotic }
+import /tests/helpers/inserts { Insert }
+import /tests/helpers/show { Strip, before, safes_of, saved, sends }
 
 test "a strip is recalled as a given channel" {
   safes = safes_of([:every_channel("preamp"), :one_channel(1, "sends.*.level"), :whole_channel(2)])

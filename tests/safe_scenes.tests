@@ -1,10 +1,14 @@
 import scenes { OutcomeWithSafes, RecalledWithSafes, Safe, Scene, Scope, UnknownChannel }
-import ./show { Strip, before, safes_of, saved, sends }
+import /tests/helpers/show { Strip, before, safes_of, saved, sends }
 
 fn scene() -> Scene { scenes.store_scene(List.filled(3, saved())) }
 
 // Recalls all three channels.
-fn cue(stored: Scene, safes: [Safe], scope: Scope<Strip>) -> (List<OutcomeWithSafes>, List<Strip>) {
+fn cue_with_safes(
+  stored: Scene,
+  safes: [Safe],
+  scope: Scope<Strip>,
+) -> (List<OutcomeWithSafes>, List<Strip>) {
   var console = List.filled(3, before())
   outcomes = scenes.recall_scene_with_safes(edit console, stored, [0, 1, 2], scope, safes_of(safes))
   (outcomes, console)
@@ -19,7 +23,7 @@ const usual: List<Safe> = [
 ]
 
 test "safes beat the full scope" {
-  (outcomes, console) = cue(scene(), usual, Scope.full())
+  (outcomes, console) = cue_with_safes(scene(), usual, Scope.full())
   expect console == [
     Strip { ..saved(), preamp: 20 },
     Strip { ..saved(), preamp: 20, sends: sends([0, 0, 0], true) },
@@ -37,7 +41,7 @@ test "safes beat the full scope" {
 }
 
 test "only what's in scope is held back" {
-  (outcomes, console) = cue(scene(), usual, Scope.of(["fader"]))
+  (outcomes, console) = cue_with_safes(scene(), usual, Scope.of(["fader"]))
   expect console == [Strip { ..before(), fader: -6 }, Strip { ..before(), fader: -6 }, before()]
   expect outcomes == [held([]), held([]), held(["fader"])]
 }
@@ -46,7 +50,7 @@ test "a bad value refuses nothing where it's safe" {
   var damaged = scene()
   for edit strip in damaged.strips { strip.values["preamp"] = :whole(99) }
 
-  (outcomes, console) = cue(damaged, [:one_channel(0, "preamp")], Scope.full())
+  (outcomes, console) = cue_with_safes(damaged, [:one_channel(0, "preamp")], Scope.full())
   expect console == [Strip { ..saved(), preamp: 20 }, before(), before()]
   expect outcomes[0] == held(["preamp"])
   expect outcomes[1] is :refused(refusal)
@@ -55,14 +59,15 @@ test "a bad value refuses nothing where it's safe" {
 
 test "a safe can get a strip refused, by a rule about several fields" {
   (outcomes, console) =
-    cue(scene(), [:one_channel(0, "eq.high"), :one_channel(1, "eq")], Scope.full())
+    cue_with_safes(scene(), [:one_channel(0, "eq.high"), :one_channel(1, "eq")], Scope.full())
   expect console == [before(), Strip { ..saved(), eq: before().eq }, saved()]
   expect outcomes[0] is :refused(refusal) and refusal.reason == :broken_rule("low < high")
   expect outcomes[1..] == [held(["eq.on", "eq.low", "eq.high"]), held([])]
 }
 
 test "a safe on a channel that the console lacks does nothing" {
-  (outcomes, console) = cue(scene(), [:one_channel(7, "eq"), :whole_channel(3)], Scope.full())
+  (outcomes, console) =
+    cue_with_safes(scene(), [:one_channel(7, "eq"), :whole_channel(3)], Scope.full())
   expect outcomes.all(outcome => outcome == held([])) and console.all(strip => strip == saved())
 }
 
@@ -73,7 +78,8 @@ test "nothing that's safe is reported as missing from the scene or the strip" {
     strip.values["eq.pad"] = :flag(true)
   }
 
-  (outcomes, _) = cue(older, [:one_channel(1, "eq"), :one_channel(2, "eq.*")], Scope.full())
+  (outcomes, _) =
+    cue_with_safes(older, [:one_channel(1, "eq"), :one_channel(2, "eq.*")], Scope.full())
   expect outcomes == [
     :recalled(RecalledWithSafes { not_in_scene: ["eq.on"], not_in_strip: ["eq.pad"] }),
     held(["eq.low", "eq.high"]),

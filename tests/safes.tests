@@ -1,10 +1,6 @@
 import scenes { NegativeChannel, Safe, Safes, UnknownPath }
-import ./patterns
-import ./show { Strip, safes_of }
-
-fn safe_fields(safes: Safes<Strip>, channel: Int) -> List<Text> {
-  scenes.paths<Strip>().filter(field => safes.is_safe(channel, field))
-}
+import /tests/helpers/calls { safe_fields }
+import /tests/helpers/show { Strip, safes_of, unknown_paths }
 
 test "a safe is on every channel, on one, or is the whole of one" {
   safes = safes_of([:every_channel("preamp"), :one_channel(1, "sends.*.level"), :whole_channel(2)])
@@ -57,7 +53,7 @@ test "a safe on a channel that the console lacks is kept" {
 
 test "a safe that fits nothing is refused" {
   var safes = Safes<Strip>()
-  wrong = each(patterns.unknown)
+  wrong = each(unknown_paths)
   expect safes.set(:every_channel(wrong)) fails UnknownPath { path } and path == wrong
   expect safes.set(:one_channel(0, wrong)) fails UnknownPath { path } and path == wrong
   expect safes.list().is_empty()

@@ -1,8 +1,7 @@
 // Compares a recall with safes with one whose scope was made by hand, field by field.
 import scenes { OutcomeWithSafes, RecalledWithSafes, Safe, Safes, Scope, StoredStrip, Value }
-import ./model { is_chosen }
-import ./patterns { spellings }
-import ./show { Strip, before, saved }
+import /tests/helpers/models { is_chosen, picked, spellings }
+import /tests/helpers/show { Strip, before, saved }
 
 type Pick = Int where 0 <= it < 1000
 type Channel = Int where 0 <= it <= 2  // The console has only the first two.
@@ -23,8 +22,6 @@ const keys: List<Text> = named + [
   "pad", "eq.pad", "sends.0.pan", "sends.3.level", "insert.delay.mix", "fader.0",
 ]
 
-fn picked(list: [Text], pick: Pick) -> Text { list[pick % list.size] }
-
 fn safe_at(place: Place) -> Safe {
   match place {
     :everywhere(pick) => :every_channel(picked(written, pick))
@@ -33,14 +30,14 @@ fn safe_at(place: Place) -> Safe {
   }
 }
 
-fn is_under(key: Str, chosen: Text) -> Bool {
+fn is_covered_by(key: Str, chosen: Text) -> Bool {
   is_chosen(key, named.filter(path => spellings(path).has(chosen)))
 }
 
 fn is_safe(list: [Safe], channel: Int, key: Str) -> Bool {
   list.any(safe => match safe {
-    :every_channel(chosen) => is_under(key, chosen)
-    :one_channel(other, chosen) => other == channel and is_under(key, chosen)
+    :every_channel(chosen) => is_covered_by(key, chosen)
+    :one_channel(other, chosen) => other == channel and is_covered_by(key, chosen)
     :whole_channel(other) => other == channel
   })
 }
@@ -114,9 +111,9 @@ fn expect_as_by_hand(steps: [Step], picks: [Pick], damages: [Damage]) {
   (safes, list) = after(steps)
   expect safes.list() == list
 
-  chosen = picks.map(pick => picked(written, pick))
+  chosen = picks.map(pick => Text(picked(written, pick)))
   scope = if picks.is_empty() { Scope<Strip>.full() } else { Scope<Strip>.of(chosen) }
-  in_scope = keys.filter(key => picks.is_empty() or chosen.any(path => is_under(key, path)))
+  in_scope = keys.filter(key => picks.is_empty() or chosen.any(path => is_covered_by(key, path)))
 
   stored = damaged(damages)
   var console = [before(), before()]

@@ -1,7 +1,7 @@
 import bytes
 import json
 import scenes { Safe, Safes, StoredSafes, UnknownSafes }
-import ./show { LaterStrip, Strip, safes_of }
+import /tests/helpers/show { LaterStrip, Strip, safes_of }
 
 // Takes safes through both of the forms that they can be saved in.
 fn through_files(list: [Safe]) -> StoredSafes {

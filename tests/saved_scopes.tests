@@ -1,7 +1,7 @@
 import bytes
 import json
 import scenes { Scope, StoredScope, UnknownPaths }
-import ./show { LaterStrip, Strip }
+import /tests/helpers/show { LaterStrip, Strip }
 
 // Takes a scope through both of the forms that it can be saved in.
 fn through_files(scope: Scope<Strip>) -> StoredScope {

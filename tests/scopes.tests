@@ -1,5 +1,5 @@
 import scenes { Recallable, Scope, UnknownPath }
-import ./console { Strip }
+import /tests/helpers/console { Strip }
 
 fn covered<S: Recallable>(scope: Scope<S>) -> List<Text> {
   scenes.paths<S>().filter(path => scope.covers(path))

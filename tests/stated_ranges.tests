@@ -1,7 +1,7 @@
 // A refusal mustn't give a range that includes the value that it refuses.
 import scenes { Value }
 import time
-import ./refusals { outcome }
+import /tests/helpers/calls { answer_to }
 
 const rate: F64 = 48000.0
 const nyquist = rate / 2.0
@@ -11,8 +11,8 @@ type Frequency = F64 where 20.0 <= it <= nyquist
 data Filter { freq: Frequency = 1000.0 }
 
 test "a bound that can't be read is enforced, and its rule is quoted with no range" {
-  expect outcome(Filter {}, "freq", :real(24000.0)) == "recalled"
-  expect outcome(Filter {}, "freq", :real(30000.0))
+  expect answer_to(Filter {}, "freq", :real(24000.0)) == "recalled"
+  expect answer_to(Filter {}, "freq", :real(30000.0))
     == "freq: the recall would break the rule `20.0 <= it <= nyquist`"
 }
 
@@ -22,34 +22,34 @@ data Nested { inner: Inner = Inner {} } where -limit <= inner.gain <= limit
 data Written { gain: Int = 0, ratio: Int = 1 } where -15 <= gain <= 15 and ratio >= 1
 
 test "so is a constant beside another condition, or for a field further down" {
-  expect outcome(Joined {}, "gain", :whole(16))
+  expect answer_to(Joined {}, "gain", :whole(16))
     == "gain: the recall would break the rule `-limit <= gain <= limit and ratio >= 1`"
-  expect outcome(Nested {}, "inner.gain", :whole(16))
+  expect answer_to(Nested {}, "inner.gain", :whole(16))
     == "inner.gain: the recall would break the rule `-limit <= inner.gain <= limit`"
-  expect outcome(Written {}, "gain", :whole(16)) == "gain: 16 is outside its range, -15 to 15"
+  expect answer_to(Written {}, "gain", :whole(16)) == "gain: 16 is outside its range, -15 to 15"
 }
 
 data Gate { hold: Duration = 0s, attack: Duration = 0s } where attack >= 0s
 
 test "a duration that's too long for any field is refused with the limits of a Duration" {
   (most, longest) = (Int.max_value(), "1152921504606846976us")
-  expect outcome(Gate {}, "hold", :microseconds(most))
+  expect answer_to(Gate {}, "hold", :microseconds(most))
     == "hold: {most}us is outside its range, -{longest} to {longest}"
-  expect outcome(Gate {}, "attack", :microseconds(most))
+  expect answer_to(Gate {}, "attack", :microseconds(most))
     == "attack: {most}us is outside its range, 0s to {longest}"
 }
 
 test "a duration's other refusals give just the range that's declared" {
   too_low = each(-1, Int.min_value())
-  expect outcome(Gate {}, "attack", :microseconds(too_low))
+  expect answer_to(Gate {}, "attack", :microseconds(too_low))
     == "attack: {too_low}us is outside its range, at least 0s"
-  expect outcome(Gate {}, "hold", :whole(1)) == "hold: 1 is the wrong kind of value"
+  expect answer_to(Gate {}, "hold", :whole(1)) == "hold: 1 is the wrong kind of value"
 }
 
 data Narrow { width: F32 = 0.0 } where width < 0.9
 
 test "an F64 that's at an F32's open bound is shown as that bound" {
-  expect outcome(Narrow {}, "width", :real(F64(F32(0.9))))
+  expect answer_to(Narrow {}, "width", :real(F64(F32(0.9))))
     == "width: 0.9 is outside its range, below 0.9"
 }
 
@@ -105,7 +105,7 @@ fn expect_no_range_includes(number: Int, real: F64) {
     }
 
     for value in stored {
-      words = outcome(Mixed {}, field.path, value)
+      words = answer_to(Mixed {}, field.path, value)
       if words == "recalled" { continue }
 
       if words.trim_prefix("{field.path}: ").cut_text(" is outside its range, ")

@@ -1,7 +1,7 @@
 import bytes
 import json
 import scenes { StoredStrip }
-import ./console { Exotic, Preamp, Strip }
+import /tests/helpers/console { Exotic, Preamp, Strip }
 
 test "a stored strip has one value for each path" (strip: Strip, exotic: Exotic) {
   expect scenes.store(strip).values.keys() == scenes.paths<Strip>()

@@ -1,10 +1,9 @@
 // The strip and the values that the tests of patterns and safes start from.
-
 import scenes { Safe, Safes }
+import ./inserts { Insert }
 
 pub type Preamp = Int where 0 <= it <= 60
 pub type Fader = Int where -90 <= it <= 10
-pub type Insert = off | delay(time: Int)
 
 pub data Equaliser { on: Bool, low: Int, high: Int } where low < high
 pub data Send { level: Int, on: Bool }
@@ -62,3 +61,9 @@ pub fn safes_of(list: [Safe]) -> Safes<Strip> {
   for safe in list { safes.set(safe) }
   safes
 }
+
+// Paths and patterns that fit nothing in Strip.
+pub const unknown_paths: List<Text> = [
+  "groups.*", "insert.*", "se*", "sends.*.gain", "insert.*.time", "*.delay", "fader.*", "*.", ".*",
+  "**", "*s", "*.*.*.*", "sends.*.", "sends..*", "*.00", "*.3", "", "groups.0",
+]
