@@ -1,3 +1,4 @@
+// What a stored strip holds, and saving it.
 import bytes
 import json
 import scenes { StoredStrip }

@@ -1,3 +1,4 @@
+// The paths and kinds that are derived from a strip's type.
 import scenes
 import /tests/helpers/console { Strip }
 
@@ -26,4 +27,9 @@ data Mixed { on: Bool, at: Hertz, q: F32, trim: Decibels, hold: Duration, label:
 test "each field says what it holds" {
   expect scenes.fields<Mixed>().map(field => field.kind)
     == [:flag, :whole, :real, :decimal, :duration, :text, :choice(["pre", "post"])]
+}
+
+test "the parents' paths are derived too" {
+  expect scenes.parent_paths<Strip>()
+    == ["preamp", "eq", "eq.bands", "eq.bands.0", "eq.bands.1", "eq.bands.2", "filters"]
 }

@@ -1,3 +1,4 @@
+// Recalling a scene with safes, and what each channel reports.
 import scenes { OutcomeWithSafes, RecalledWithSafes, Safe, Scene, Scope, UnknownChannel }
 import /tests/helpers/show { Strip, before, safes_of, saved, sends }
 

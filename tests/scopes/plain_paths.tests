@@ -1,13 +1,9 @@
+// Which plain paths a scope accepts, and which fields they cover.
 import scenes { Recallable, Scope, UnknownPath }
 import /tests/helpers/console { Strip }
 
 fn covered<S: Recallable>(scope: Scope<S>) -> List<Text> {
   scenes.paths<S>().filter(path => scope.covers(path))
-}
-
-test "the parents' paths are derived too" {
-  expect scenes.parent_paths<Strip>()
-    == ["preamp", "eq", "eq.bands", "eq.bands.0", "eq.bands.1", "eq.bands.2", "filters"]
 }
 
 test "a field's path covers that field alone" {

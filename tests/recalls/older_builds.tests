@@ -1,3 +1,4 @@
+// Recalling what another build stored, with no table of renames.
 import json
 import scenes { Recalled, Refusal, Scope, StoredStrip }
 import /tests/helpers/console { Band, Strip }

@@ -1,3 +1,4 @@
+// Saving safes, and loading them in this build or a later one.
 import bytes
 import json
 import scenes { Safe, Safes, StoredSafes, UnknownSafes }

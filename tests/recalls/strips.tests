@@ -1,3 +1,4 @@
+// Which of one strip's fields a recall changes.
 import scenes { Recallable, Scope }
 import /tests/helpers/console { Exotic, Strip }
 

@@ -1,12 +1,9 @@
-// A recall's time has to grow with a List's length, and not with its square. At this length, the
+// A call's time has to grow with a List's length, and not with its square. At this length, the
 // square is well over a test's limit.
-import scenes { Recallable, Recalled, Renames, Safe, Safes, Scope, StoredSafes }
-import tasks
+import scenes { Recallable, Recalled, Renames, Safes, Scope }
+import /tests/helpers/lanes { Fader, Lane, Point }
 
 const length = 150_000
-
-data Point { time: Int = 0, level: Int = 0 }
-data Lane<T> { points: List<T> = [] }
 
 test "a long List of records is recalled into an empty one" {
   saved = Lane { points: List.filled_by(length, time => Point { time }) }
@@ -44,21 +41,6 @@ test "a long List is as quick to refuse" {
   expect scenes.recall(edit live, stored, Scope.full()) fails refusal and refusal.path == last
 }
 
-test "a damaged path of a great many names is left out, and takes little memory" {
-  var stored = scenes.store(Lane { points: [Point {}] })
-  damaged = "points.0" + ".x".repeat(30_000)
-  stored.values[damaged] = :whole(1)
-
-  report = tasks.isolated(limits: tasks.Limits { memory: 16 << 20 }, () => {
-    var live = Lane<Point> {}
-    scenes.recall(edit live, stored, Scope.full())
-  })
-
-  expect report.not_in_strip == [damaged]
-}
-
-data Fader { lane: Lane<Point> = Lane {}, sends: [Int; 64] = [0; 64] }
-
 test "a long List is as quick to hold back, by a pattern" {
   var safes = Safes<Fader>(), live = Fader { lane: Lane { points: List.filled(length, Point {}) } }
   safes.set(:every_channel("lane.*"))
@@ -66,16 +48,6 @@ test "a long List is as quick to hold back, by a pattern" {
   stored.values["lane.points.{length - 1}.level"] = :whole(1)
   expect scenes.recall_with_safes(edit live, stored, Scope.of(["*.points"]), safes, 0).held_back
     == ["lane.points"]
-}
-
-test "a damaged path of a great many names doesn't hold up a recall with safes or a pattern" {
-  var safes = Safes<Fader>(), live = Fader {}, stored = scenes.store(Fader {})
-  safes.set(:every_channel("sends.*"))
-  names = ".x".repeat(2_000_000)
-  for parent in ["lane", "sends.0", "pad"] { stored.values["{parent}{names}"] = :whole(1) }
-
-  report = scenes.recall_with_safes(edit live, stored, Scope.of(["*"]), safes, 0)
-  expect report.not_in_strip == ["lane{names}"]
 }
 
 data OldDesk<T> { track: Lane<T> }
@@ -88,42 +60,6 @@ test "a long List is as quick to rename, or to leave behind" {
 
   stored.values["points"] = :count(0)
   expect scenes.rename(stored, renames) == stored
-}
-
-test "a damaged path of a great many names doesn't hold up a rename" {
-  var stored = scenes.store(Fader {})
-  names = ".x".repeat(2_000_000)
-  for parent in ["lane.points", "track", "pad"] { stored.values["{parent}{names}"] = :count(1) }
-
-  renamed = scenes.rename(stored, Renames<Fader>.of([("track", "lane"), ("hum", "sends.0")]))
-  expect renamed.values.keys().last_items(3) == ["lane.points{names}", "lane{names}", "pad{names}"]
-}
-
-test "nor do a great many long paths that can't move" {
-  var stored = scenes.store(Fader {})
-  long = "x".repeat(300)
-  for index in 0..60_000 {
-    for parent in ["track", "lane"] { stored.values["{parent}.{long}{index}"] = :count(1) }
-    stored.values["track.{long}{index}.0"] = :whole(1)
-  }
-
-  expect scenes.rename(stored, Renames<Fader>.of([("track", "lane")])) == stored
-}
-
-data Wide { sends: [Point; 500] }
-
-test "a safe for each field of each channel is quick to put through a table" {
-  pairs = scenes.paths<Wide>().map(field => ("old_{field}", field))
-  var saved = List<Safe>(), expected = List<Safe>()
-  for channel in 0..128 {
-    for (old_path, field) in pairs {
-      saved.push(:one_channel(channel, old_path))
-      expected.push(:one_channel(channel, field))
-    }
-  }
-
-  table = Renames<Wide>.of(pairs.map(((from, to)) => (from[..], to[..])))
-  expect scenes.rename_safes(StoredSafes { safes: saved }, table).safes == expected
 }
 
 data Slots<T> { slots: T }

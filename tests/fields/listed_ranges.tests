@@ -1,3 +1,4 @@
+// The range that's listed for a field, for each way of declaring one.
 import scenes { Bound, Range, Recallable }
 import /tests/helpers/console { Gain, Strip }
 

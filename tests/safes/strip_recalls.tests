@@ -1,3 +1,4 @@
+// Recalling one strip with safes, and which fields count as held back.
 import scenes { NegativeChannel, Recallable, RecalledWithSafes, Refusal, Safes, Scope, Value }
 import /tests/helpers/console { Exotic }
 import /tests/helpers/inserts { Insert }

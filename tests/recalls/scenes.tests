@@ -1,3 +1,4 @@
+// Which of a console's channels a recall changes.
 import json
 import scenes { Recalled, Scene, Scope, UnknownChannel }
 import /tests/helpers/console { Strip }

@@ -1,3 +1,4 @@
+// Saving a scope, and loading it in this build or a later one.
 import bytes
 import json
 import scenes { Scope, StoredScope, UnknownPaths }

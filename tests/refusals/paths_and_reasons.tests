@@ -1,3 +1,4 @@
+// Which values are refused, which field is blamed, and in what words.
 import scenes { Recallable, Refusal, Scope, Value }
 import /tests/helpers/calls { answer_to }
 import /tests/helpers/console { Exotic, Filters, Gain, Preamp, Strip }

@@ -1,3 +1,4 @@
+// Setting, clearing and listing safes, and which fields they cover.
 import scenes { NegativeChannel, Safe, Safes, UnknownPath }
 import /tests/helpers/calls { safe_fields }
 import /tests/helpers/show { Strip, safes_of, unknown_paths }

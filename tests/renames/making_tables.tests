@@ -1,3 +1,4 @@
+// Which tables are accepted, and how the others are refused.
 import scenes { BadRename, Renames, UnknownPath }
 import /tests/helpers/inserts { Insert }
 import /tests/helpers/renamed_build { Strip }

@@ -1,8 +1,9 @@
 // An old path may be a parent of this build's fields, or one of them. A table mustn't lose what
 // would be recalled without it.
-import scenes { Recalled }
+import scenes { Recalled, Renames, Scope, StoredStrip }
 import /tests/helpers/calls { recall_renamed }
 import /tests/helpers/inserts { Insert }
+import /tests/helpers/renamed_build { Tone }
 
 data Filter { on: Bool = false, freq: Int = 0 }
 data Band { gain: Int = 0 }
@@ -73,4 +74,62 @@ test "a List takes its items along from the paths of an array's" {
 test "an array's items have no List to take them along" {
   expect recall_renamed(Routing {}, Sends { sends: [1, 2] }, [("sends", "aux")]).0
     == Routing { sends: [1, 2] }
+}
+
+// The console puts every scene through the table, including those that this build stored. A full
+// recall has to give back the stored strip all the same.
+data Stage { level: Int = 0, on: Bool = false }
+
+data Crowded {
+  gain: Stage = Stage {},
+  eq: Stage = Stage {},
+  tone: Tone = Tone {},
+  fx: Insert = :off,
+  insert: Insert = :off,
+  gate: Tone? = none,
+  groups: List<u8> = [],
+  buses: List<u8> = [],
+}
+
+const named: List<Text> = scenes.paths<Crowded>() + scenes.parent_paths<Crowded>()
+const old_paths: List<Text> = named + ["fx.delay", "fx.delay.time", "gate.some", "groups.1"]
+
+const busy = Crowded {
+  gain: Stage { level: 1, on: true },
+  eq: Stage { level: 2, on: true },
+  fx: :delay(time: 3),
+  gate: Tone { low: 4 },
+  groups: [5, 6],
+  buses: [7],
+}
+
+test "no rename disturbs a strip that this build stored" {
+  for old_path in old_paths {
+    for new_path in named {
+      var live = Crowded {}
+      stored = scenes.rename(scenes.store(busy), Renames<Crowded>.of([(old_path, new_path)]))
+      expect scenes.recall(edit live, stored, Scope.full()) == Recalled {}
+      expect live == busy
+    }
+  }
+}
+
+test "a rename whose old path is still in use moves an older scene's value" {
+  var live = Crowded {}
+  older = StoredStrip { values: Map.of_pairs([("gain", :whole(40))]) }
+  stored = scenes.rename(older, Renames<Crowded>.of([("gain", "gain.level")]))
+  _ = scenes.recall(edit live, stored, Scope.full())
+  expect live == Crowded { gain: Stage { level: 40 } }
+}
+
+test "a strip that lacks a field, or has another, is from another build and follows the table" {
+  var stored = scenes.store(busy)
+  match each(0..3) {
+    0 => _ = stored.values.swap_remove("tone.on")
+    1 => stored.values["pad"] = :flag(true)
+    else => stored.values["eq.pad"] = :flag(true)
+  }
+
+  renamed = scenes.rename(stored, Renames<Crowded>.of([("fx.delay", "tone")]))
+  expect renamed.values.get("tone.time") == :whole(3) and not renamed.values.has("fx.delay.time")
 }

@@ -1,3 +1,4 @@
+// What a `*` fits in a scope.
 import scenes { Outcome, Recalled, Scope, UnknownPath }
 import /tests/helpers/inserts { Insert }
 import /tests/helpers/models { spellings }
