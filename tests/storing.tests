@@ -21,7 +21,7 @@ test "each value is under its own field's path" {
 }
 
 // Show files outlive builds, so this form mustn't change. Quotes keep 64-bit numbers exact.
-test "a stored strip's JSON" {
+test "a stored strip's JSON keeps its form" {
   expect json.encode(scenes.store(Preamp { gain: 32, phantom: true }))
     == `{"values":{"gain":{"whole":"32"},"phantom":{"flag":true}}}`
 }

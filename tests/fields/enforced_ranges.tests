@@ -33,7 +33,9 @@ fn expect_ranges_are_enforced<S: Recallable>(strip: S) {
 
 data Widths { signed: (i8, i16, i32, Int), unsigned: (u8, u16, u32, u64) }
 
-test "each size of integer" (strip: Widths) { expect_ranges_are_enforced(strip) }
+test "each size of integer is held to the range that's listed" (strip: Widths) {
+  expect_ranges_are_enforced(strip)
+}
 
 type Cut = Gain where it < 0
 type Notes = [u8; 2] where every note in it { note <= 0x7f }
@@ -55,7 +57,9 @@ data Layered {
       every cell in row { 99 >= cell >= -99 }
     }
 
-test "ranges that several types and rules narrow" { expect_ranges_are_enforced(Layered {}) }
+test "a range that several types and rules narrow is enforced as it's listed" {
+  expect_ranges_are_enforced(Layered {})
+}
 
 // Each range here is tested after some rule that isn't one: in the same `where`, in a type further
 // in, or in a List's item or a variant's case.

@@ -121,13 +121,13 @@ data Unread { freq: F64, hold: Duration, pick: u8, inner: Pair, halved: F64, gai
     -limit <= gain <= limit and pick >= 1,
     20 <= Int(wide)
 
-test "the bounds that README.md says are read" {
+test "the bounds that README.md says are read are listed" {
   expect ranges<Read>() == [
     "20.0 to 24000", "-48000 to 48000", "-15 to 16", "-15 to 15", "-2500ms to 2500ms", "15 to 15",
   ]
 }
 
-test "and those that it says aren't" {
+test "the bounds that README.md says aren't read are left out" {
   expect ranges<Unread>() == [
     "at least 20.0",
     "at least 0s",

@@ -5,12 +5,12 @@ import /tests/helpers/inserts { Gate, RackInsert }
 
 data Rack { insert: RackInsert = :off, trim: Gain? = none, gates: List<Gate> = [] }
 
-test "each is one field" {
+test "a variant, an optional or a List is one field" {
   expect scenes.paths<Rack>() == ["insert", "trim", "gates"]
   expect Scope<Rack>.of(["insert.gate"]) fails
 }
 
-test "what they hold is stored below their paths" {
+test "what a variant, an optional or a List holds is stored below its path" {
   rack = Rack { insert: :delay(time: 9, mix: 1), trim: 3, gates: [Gate {}] }
   expect scenes.store(rack).values.keys() == [
     "insert", "insert.delay.time", "insert.delay.mix", "trim", "trim.some",
@@ -18,7 +18,10 @@ test "what they hold is stored below their paths" {
   ]
 }
 
-test "each is recalled whole, or left whole" (before: Rack, saved: Rack) {
+test "a variant, an optional or a List is recalled whole, or left whole" (
+  before: Rack,
+  saved: Rack,
+) {
   var live = before
   expect scenes.recall(edit live, scenes.store(saved), Scope.of(["insert"])) == Recalled {}
   expect live == Rack { ..before, insert: saved.insert }
@@ -26,7 +29,7 @@ test "each is recalled whole, or left whole" (before: Rack, saved: Rack) {
   expect live == saved
 }
 
-test "a value inside one has to be in range" (before: Rack) {
+test "a value inside a variant, an optional or a List has to be in range" (before: Rack) {
   var live = copy before
   var stored = scenes.store(Rack { insert: :gate(Gate {}), trim: 3, gates: [Gate {}] })
   wrong = each("insert.gate.threshold", "trim.some", "gates.0.threshold")
@@ -50,7 +53,7 @@ test "a setting that an older gate lacked keeps its live value, or else starts a
   expect bare.insert == :gate(Gate { threshold: 4, hold: 50 })
 }
 
-test "with no live value and no default, the recall is refused" {
+test "a setting with no stored value, no live value and no default refuses the recall" {
   var live = Rack {}, stored = scenes.store(Rack { insert: :delay(time: 9, mix: 1) })
   _ = stored.values.swap_remove("insert.delay.mix")
   expect scenes.recall(edit live, stored, Scope.full()) fails Refusal {

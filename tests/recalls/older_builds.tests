@@ -76,7 +76,7 @@ test "the items of an array that has become a List are reported as left out" {
   expect report.not_in_scene.join(" ") == unset
 }
 
-test "they're reported as left out if the List is the whole strip too" {
+test "an array's items are reported as left out if the whole strip has become a List" {
   var live: List<u8> = [7]
   expect scenes.recall(edit live, scenes.store([u8(1)]), Scope.full())
     == Recalled { not_in_scene: ["", "0"], not_in_strip: ["0"] }

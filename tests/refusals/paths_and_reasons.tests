@@ -100,7 +100,7 @@ type Quiet = Preamp where it.gain <= 30
 data Fussy { label: Text = "", step: Detent = 0, quiet: Quiet = Preamp {}, a: Int = 0, b: Int = 0 }
   where label.size <= 4, a == b
 
-test "any other rule is named by its source" {
+test "a broken rule that isn't a range is named by its source" {
   expect answer_to(Fussy {}, "label", :text("Snare"))
     == "label: the recall would break the rule `label.size <= 4`"
 
@@ -117,7 +117,7 @@ data Nested { inner: Pair = Pair {} } where -15 <= inner.gain <= 15, inner.ratio
 data Repeated { gains: [Int; 3] = [0; 3] } where every g in gains { -15 <= g <= 15 }
 data Listed { pairs: List<Pair> = [Pair {}; 2].list() } where pairs.all(pair => pair.ratio <= 20)
 
-test "the field is named however its range is written" {
+test "a field that's out of range is named, however its range is written" {
   gain = each(i128(-16), 16, 1 << 70)
   problem = "{gain} is outside its range, -15 to 15"
   expect answer_to(Joined {}, "gain", :whole(gain)) == "gain: {problem}"
@@ -125,7 +125,7 @@ test "the field is named however its range is written" {
   expect answer_to(Repeated {}, "gains.1", :whole(gain)) == "gains.1: {problem}"
 }
 
-test "so is a later field, or one in a List or a refined record" {
+test "a field is named if it's later in its rule, or is in a List or a refined record" {
   ratio = each(21, 256)
   expect answer_to(Joined {}, "ratio", :whole(ratio))
     == "ratio: {ratio} is outside its range, 1 to 20"

@@ -21,7 +21,7 @@ data Joined { gain: Int = 0, ratio: Int = 1 } where -limit <= gain <= limit and 
 data Nested { inner: Inner = Inner {} } where -limit <= inner.gain <= limit
 data Written { gain: Int = 0, ratio: Int = 1 } where -15 <= gain <= 15 and ratio >= 1
 
-test "so is a constant beside another condition, or for a field further down" {
+test "a constant's bound is quoted if it's beside another condition, or is further down" {
   expect answer_to(Joined {}, "gain", :whole(16))
     == "gain: the recall would break the rule `-limit <= gain <= limit and ratio >= 1`"
   expect answer_to(Nested {}, "inner.gain", :whole(16))
@@ -124,7 +124,7 @@ test "no refusal of any number gives a range that includes it" (number: i32, rea
   expect_no_range_includes(number, real)
 }
 
-test "nor does one at a bound, or far beyond it" {
+test "no refusal of a number at a bound, or far beyond it, gives a range that includes it" {
   for number in [
     Int.min_value(),
     -16,

@@ -36,15 +36,15 @@ fn expect_whole<T: Recallable + Equal>(full: T, empty: T) {
 
 test "a variant moves or stays whole" { expect_whole(Insert.delay(time: 250), :off) }
 
-test "so does an optional" { expect_whole<Tone?>(Tone {}, none) }
+test "an optional moves or stays whole" { expect_whole<Tone?>(Tone {}, none) }
 
-test "so does a List" {
+test "a List moves or stays whole" {
   expect_whole<List<Insert>>([:off, :delay(time: 1), :off], [:off])
 }
 
 data Rack { first: Insert, second: Insert }
 
-test "a loser inside a record holds back only its own contents" {
+test "a variant that stays inside a record holds back only its own contents" {
   var stored =
     scenes.store(Before { before: Rack { first: :delay(time: 1), second: :delay(time: 2) } })
 
@@ -54,7 +54,7 @@ test "a loser inside a record holds back only its own contents" {
   ]
 }
 
-test "a loser's setting doesn't fill a gap in the winner" {
+test "a setting of a variant that stays doesn't fill a gap in the one at its new path" {
   var stored = scenes.store(Both<Insert> { before: :delay(time: 250), now: :delay(time: 1) })
   _ = stored.values.swap_remove("now.delay.time")
 
@@ -68,14 +68,14 @@ test "a loser's setting doesn't fill a gap in the winner" {
   expect live.now == :delay(time: 100)
 }
 
-test "a loser's setting follows a longer old path of its own" {
+test "a setting of a variant that stays still follows a longer old path of its own" {
   stored = scenes.store(Both<Insert> { before: :delay(time: 250), now: :off })
   table =
     Renames<Strip>.of([("now", "insert"), ("before", "insert"), ("before.delay.time", "gain")])
   expect scenes.rename(stored, table).values.keys() == ["before", "gain", "insert"]
 }
 
-test "a damaged path that sorts between a loser and its contents doesn't part them" {
+test "a damaged path that sorts between a variant and its contents doesn't part them" {
   var stored = scenes.store(Before { before: Rack { first: :delay(time: 1), second: :off } })
   for at in ["before.first-", "now.first", "now.first-"] { stored.values[at] = :choice("off") }
   expect scenes.rename(stored, Renames<One<Rack>>.of(renames)).values.has("before.first.delay.time")
@@ -90,7 +90,7 @@ test "a List stays if the strip came with another field below its new path" {
   expect live.sends == [0, 0] and report == recall_renamed(Sends {}, Crowded {}, []).1
 }
 
-test "so it does if an earlier rename moves one there" {
+test "a List stays if an earlier rename moves another field below its new path" {
   expect recall_renamed(Sends {}, Paired {}, [("pair", "sends"), ("extra", "sends")]).0.sends
     == [0, 0]
 }

@@ -33,7 +33,7 @@ test "a strip that's itself one field has no new path" {
   expect Renames<Insert>.of([("fx", each("", "delay"))]) fails UnknownPath { .. }
 }
 
-test "a star is refused in either path" {
+test "a star is refused in either of a rename's paths" {
   (old_path, new_path, named) = each(
     ("eq.*", "tone", "eq.*"),
     ("eq", "tone.*", "tone.*"),
@@ -59,7 +59,7 @@ test "the same old path twice is refused, even with the same new path" {
     and "{refusal}" == `"preamp" is renamed twice`
 }
 
-test "the first bad path is the one that's named" {
+test "a table's first bad path is the one that's named" {
   expect Renames<Strip>.of([("preamp", "gian"), ("", "gain")]) fails UnknownPath { path: "gian" }
   expect Renames<Strip>.of([("eq.*", "gian")]) fails BadRename(:has_star("eq.*"))
 }
@@ -83,7 +83,7 @@ test "a rename of a path to itself doesn't count as a shift" {
   _ = Renames<Strip>.of([("tone.low", "tone.low"), ("tone", "tone.low")])
 }
 
-test "any other fault is named before a shift, even if it's later in the table" {
+test "a shift is named only if the table has no other fault, even a later one" {
   swap = [("left", "right"), ("right", "left")].list()
   expect Renames<Shifted>.of(swap + [("hum", "gian")]) fails UnknownPath { path: "gian" }
   expect Renames<Shifted>.of(swap + [("", "gain")]) fails BadRename(:empty_old_path)

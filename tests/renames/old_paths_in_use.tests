@@ -28,7 +28,7 @@ test "a scene from after a field was wrapped keeps its settings" {
     == (Strip { hpf, eq, fader: -6 }, Recalled { not_in_scene: ["mute"] })
 }
 
-test "a scene from before keeps them too, however often it's saved and opened" {
+test "a scene from before a field was wrapped keeps its settings, however often it's opened" {
   bands = [Band { gain: 3 }; 2]
   expect recall_renamed(Strip {}, Oldest { hpf: 80, eq: bands, fader: -6 }, wraps, each(1..=3))
     == (

@@ -59,7 +59,7 @@ test "an old scene follows the renames, and still does once it's been saved and 
   expect cue_both_channels(scene) == ([complete, complete], [followed, followed])
 }
 
-test "so does one stored strip" {
+test "one stored strip follows the renames" {
   var live = Strip {}
   stored = scenes.rename(scenes.store(OldStrip {}), Renames<Strip>.of(usual))
   expect scenes.recall(edit live, stored, Scope.full()) == Recalled {}
@@ -73,12 +73,12 @@ test "the original scene, or an empty table, recalls only the fields that kept t
     == [Strip { eq_linked: true, fader: -6 }; 2]
 }
 
-test "a scope uses the new paths" {
+test "a scope uses a renamed scene's new paths" {
   expect cue_both_channels(renamed_scene(old_scene()), Scope.of(["tone"]))
     == ([complete, complete], [Strip { tone: followed.tone }; 2])
 }
 
-test "so does a safe" {
+test "a safe uses a renamed scene's new paths" {
   var console = [Strip {}; 2], safes = Safes<Strip>()
   safes.set(:one_channel(1, "gain"))
   scene = renamed_scene(old_scene())
@@ -88,7 +88,7 @@ test "so does a safe" {
   expect console == [followed, Strip { ..followed, gain: 20 }]
 }
 
-test "so does a refusal" {
+test "a refusal uses a renamed scene's new paths" {
   (outcomes, console) =
     cue_both_channels(renamed_scene(scenes.store_scene([OldStrip { preamp: 99 }, OldStrip {}])))
   expect outcomes[0] is :refused(refusal)
@@ -97,7 +97,7 @@ test "so does a refusal" {
   expect outcomes[1] == complete and console == [Strip {}, followed]
 }
 
-test "so does a report" {
+test "a report uses a renamed scene's new paths" {
   var scene = old_scene()
   for edit strip in scene.strips {
     _ = strip.values.swap_remove("eq.on")

@@ -10,14 +10,14 @@ fn moved(paths: Str, renames: [(Str, Str)]) -> Text {
   after.values.keys().join(" ")
 }
 
-test "only whole names match, from the top of the path" {
+test "an old path matches only whole names, from the top of a stored path" {
   expect moved("eq_linked eq.on e eq2.on aux.eq.on", [("eq", "tone")])
     == "eq_linked tone.on e eq2.on aux.eq.on"
 
   expect moved("sends.10.on sends.1.on", [("sends.1", "tone")]) == "sends.10.on tone.on"
 }
 
-test "names needn't be ASCII" {
+test "an old path's names needn't be ASCII" {
   expect moved("é.on éé aé", [("é", "tone")]) == "tone.on éé aé"
 }
 
@@ -26,7 +26,7 @@ test "the longest old path is used, wherever it is in the table" {
   expect moved("eq.hpf eq.hpf2 eq.on", renames) == "low_cut tone.hpf2 tone.on"
 }
 
-test "a loser doesn't try a shorter rename, or hold up the rest of its record" {
+test "a value that stays doesn't try a shorter rename, or hold up the rest of its record" {
   expect moved("eq.hpf eq.on eq.low low_cut tone.on", [("eq", "tone"), ("eq.hpf", "low_cut")])
     == "eq.hpf eq.on tone.low low_cut tone.on"
 }

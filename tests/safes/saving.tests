@@ -24,7 +24,7 @@ test "this build loads the safes that it saved" {
 }
 
 // Show files outlive builds, so this form mustn't change.
-test "the JSON of safes" {
+test "the JSON of safes keeps its form" {
   expect json.encode(
     safes_of([:every_channel("eq"), :one_channel(1, "*.on"), :whole_channel(2)]).store()
   ) == `{"safes":[{"every_channel":"eq"},{"one_channel":[1,"*.on"]},{"whole_channel":2}]}`
@@ -36,7 +36,7 @@ test "a load lists every safe that this build doesn't know, with its channel" {
     and "{failure}".ends_with(": preamp on every channel, eq.on on channel 0")
 }
 
-test "the rest can be asked for" {
+test "the rest of the saved safes can be loaded, without those that this build doesn't know" {
   rest = Safes<LaterStrip>.load_rest(through_files(usual))
   expect rest.list() == [:one_channel(1, "sends.*.level")]
   expect rest.is_safe(1, "sends.3.level") and not rest.is_safe(0, "sends.3.level")

@@ -39,7 +39,7 @@ test "clearing a safe keeps the others in order" {
   expect safes.list() == [:whole_channel(2), :whole_channel(1)]
 }
 
-test "a negative channel is refused" {
+test "setting, clearing or asking about a safe on a negative channel is refused" {
   var safes = safes_of([:every_channel("eq")])
   wrong = each(Safe.one_channel(-1, "eq"), Safe.whole_channel(-1))
   expect safes.set(wrong) fails NegativeChannel { channel: -1 }

@@ -24,7 +24,7 @@ test "send 1 doesn't cover send 10" {
   expect covered(Scope<Sends>.of(["sends.1"])) == ["sends.1.0", "sends.1.1"]
 }
 
-test "paths may overlap, and be in any order" {
+test "a scope's paths may overlap, and be in any order" {
   expect covered(Scope<Strip>.of(["fader", "preamp.gain", "preamp", "fader"]))
     == ["preamp.gain", "preamp.phantom", "fader"]
 }

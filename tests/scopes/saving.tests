@@ -17,7 +17,7 @@ test "this build loads the scope that it saved" {
 }
 
 // Show files outlive builds, so this form mustn't change.
-test "a scope's JSON" {
+test "a scope's JSON keeps its form" {
   expect json.encode(Scope<Strip>.full().store()) == `"full"`
   expect json.encode(Scope<Strip>.of(["eq", "*.on"]).store()) == `{"paths":["eq","*.on"]}`
 }

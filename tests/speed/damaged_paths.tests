@@ -35,7 +35,7 @@ test "a damaged path of a great many names doesn't hold up a rename" {
   expect renamed.values.keys().last_items(3) == ["lane.points{names}", "lane{names}", "pad{names}"]
 }
 
-test "nor do a great many long paths that can't move" {
+test "a great many long paths that can't move don't hold up a rename" {
   var stored = scenes.store(Fader {})
   long = "x".repeat(300)
   for index in 0..60_000 {

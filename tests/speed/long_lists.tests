@@ -22,18 +22,22 @@ fn expect_recalled<Old: Recallable, New: Recallable + Equal>(saved: Old, expecte
   expect live.points == List.filled(length, expected)
 }
 
-test "so is one of variants" {
+test "a long List of variants is recalled into an empty one" {
   expect_recalled(Event.point(Point {}), Event.point(Point {}))
 }
 
-test "so is one of Lists" { expect_recalled([Point {}].list(), [Point {}].list()) }
+test "a long List of Lists is recalled into an empty one" {
+  expect_recalled([Point {}].list(), [Point {}].list())
+}
 
-test "so is one whose fields have all been renamed" { expect_recalled(OldPoint {}, Point {}) }
+test "a long List whose fields have all been renamed is recalled into an empty one" {
+  expect_recalled(OldPoint {}, Point {})
+}
 
 type Quiet = Lane<Point> where it.points.all(point => point.level <= 0)
 data Desk { lane: Quiet = Lane {} }
 
-test "a long List is as quick to refuse" {
+test "a long List is quick to refuse" {
   var live = Desk {}
   var stored = scenes.store(Desk { lane: Lane { points: List.filled(length, Point {}) } })
   last = "lane.points.{length - 1}.level"
@@ -41,7 +45,7 @@ test "a long List is as quick to refuse" {
   expect scenes.recall(edit live, stored, Scope.full()) fails refusal and refusal.path == last
 }
 
-test "a long List is as quick to hold back, by a pattern" {
+test "a long List is quick to hold back, by a pattern" {
   var safes = Safes<Fader>(), live = Fader { lane: Lane { points: List.filled(length, Point {}) } }
   safes.set(:every_channel("lane.*"))
   var stored = scenes.store(live)
@@ -52,7 +56,7 @@ test "a long List is as quick to hold back, by a pattern" {
 
 data OldDesk<T> { track: Lane<T> }
 
-test "a long List is as quick to rename, or to leave behind" {
+test "a long List is quick to rename, or to leave behind" {
   events = List.filled(length, Event.point(Point {}))
   renames = Renames<Lane<Event>>.of([("track.points", "points")])
   var stored = scenes.store(OldDesk { track: Lane { points: events } })
