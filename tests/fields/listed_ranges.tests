@@ -1,5 +1,6 @@
 // The range that's listed for a field, for each way of declaring one.
-import scenes { Bound, Range, Recallable }
+import scenes { Bound, Range, Recallable, Scope }
+import /tests/helpers/calls { answer_to }
 import /tests/helpers/console { Gain, Strip }
 
 fn range_of<S: Recallable>(path: Str) -> Range {
@@ -92,6 +93,21 @@ data Rows { rows: [[i8; 1]; 2] } where rows[1].all(g => -15 <= g <= 15)
 test "a range is listed beside a condition on text, and for the items of one row" {
   expect ranges<Titled>() == ["-15 to 15", "unlimited"]
   expect ranges<Rows>() == ["-128 to 127", "-15 to 15"]
+}
+
+data Stereo { left: i8 = 0, right: i8 = 0 }
+
+fn Stereo.all(self, holds: fn(i8) -> Bool) -> Bool { holds(@left) }
+
+data Panned { pair: Stereo = Stereo {}, gains: [i8; 2] = [0; 2] }
+  where pair.all(g => g <= 5), gains.all(g => g <= 5)
+
+test "a record's own `all` gives its fields no range, though a scope's star fits their names" {
+  expect ranges<Panned>() == ["-128 to 127", "-128 to 127", "-128 to 5", "-128 to 5"]
+  expect answer_to(Panned {}, "pair.right", :whole(6)) == "recalled"
+
+  scope = Scope<Panned>.of(["*.*"])
+  expect scenes.paths<Panned>().all(field => scope.covers(field))
 }
 
 const rate = 48000.0

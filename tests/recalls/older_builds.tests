@@ -1,6 +1,6 @@
 // Recalling what another build stored, with no table of renames.
 import json
-import scenes { Recalled, Refusal, Scope, StoredStrip }
+import scenes { Recalled, Refusal, Safes, Scope, StoredStrip }
 import /tests/helpers/console { Band, Strip }
 
 // An earlier build of Strip. It had wider gains, two bands, a pad, and no filters. Its fields and
@@ -119,4 +119,28 @@ test "a float that has changed its size is judged as its field holds it now" {
 
   stored = scenes.store(OldTuned { width: F64(F32(0.1)), gain: 16 })
   expect scenes.recall(edit narrower, stored, Scope.full()) fails Refusal { path: "gain", .. }
+}
+
+data Faded<T> { x: T, fader: Int = 0 }
+
+const nan = 0.0 / 0.0
+
+test "an F64's NaN is refused for an F32 field, and is held back if that's safe" {
+  var live = Faded<F32> { x: F32(nan) }, safes = Safes<Faded<F32>>()
+  stored = scenes.store(Faded<F64> { x: nan, fader: -6 })
+  expect scenes.recall(edit live, stored, Scope.full()) fails refusal
+    and "{refusal}" == "x: NaN can't be held exactly"
+
+  expect live.fader == 0
+
+  safes.set(:every_channel("x"))
+  expect scenes.recall_with_safes(edit live, stored, Scope.full(), safes, 0).held_back == ["x"]
+  expect live.fader == -6 and live.x.is_nan()
+}
+
+test "an F32's NaN is recalled into an F64, and an F64's infinity into an F32" {
+  var wide = Faded<F64> { x: 0.0 }, narrow = Faded<F32> { x: 0.0 }
+  _ = scenes.recall(edit wide, scenes.store(Faded<F32> { x: F32(nan) }), Scope.full())
+  _ = scenes.recall(edit narrow, scenes.store(Faded<F64> { x: -F64.infinity() }), Scope.full())
+  expect wide.x.is_nan() and narrow.x == -F32.infinity()
 }

@@ -231,3 +231,14 @@ test "a value that's out of range is named, even if it breaks another rule first
   expect answer_to(Tight {}, "filters.low", :whole(30_000))
     == "filters.low: 30000 is outside its range, 0 to 400"
 }
+
+data Cuts { cuts: List<Gain> = [0] } where cuts.all(cut => cut <= 0)
+
+test "a rule on a List's items narrows the range in each kind of refusal" {
+  cut = each(1, 16)
+  expect answer_to(Cuts {}, "cuts.0", :whole(cut)) == "cuts.0: {cut} is outside its range, -15 to 0"
+  expect answer_to(Cuts {}, "cuts.0", :flag(true))
+    == "cuts.0: true is the wrong kind of value (its range is -15 to 0)"
+  expect answer_to(Cuts {}, "cuts", :count(2))
+    == "cuts.1: the scene has no value for it (its range is -15 to 0)"
+}

@@ -104,6 +104,13 @@ test "once a List has moved, nothing else moves in below it" {
     == (Sends { sends: [7] }, Recalled { not_in_strip: ["pair.0", "pair.1"] })
 }
 
+data Settled { sends: List<Int> = [7], pair: [Int; 2] = [1, 2] }
+
+test "a value may move to a free path below a List that hasn't moved" {
+  expect recall_renamed(Sends {}, Settled {}, [("pair", "sends")])
+    == (Sends { sends: [7] }, Recalled { not_in_strip: ["pair.0", "sends.1"] })
+}
+
 test "a variant isn't kept from its new path by what it holds itself" {
   delay = Insert.delay(time: 250)
   expect recall_renamed(One<Insert> { now: :off }, One { now: Before { before: delay } }, [

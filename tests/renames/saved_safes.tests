@@ -78,3 +78,21 @@ test "a pattern stops covering a record that has become an optional" {
   expect safe_fields(load_renamed<Optioned>([:every_channel("*.gain")], [("comp", "dynamics")]), 0)
     == ["preamp.gain"]
 }
+
+data Shelves { on: Bool, low: Int, high: Int }
+data Split { tone: Shelves, low_cut: Int }
+
+test "a safe whose fields were split up is listed field by field, and each is cleared by itself" {
+  table = [("eq", "tone"), ("eq.low", "low_cut")]
+  var safes = load_renamed<Split>([:one_channel(3, "eq"), :whole_channel(1)], table)
+  expect safes.list() == [
+    :one_channel(3, "tone.on"),
+    :one_channel(3, "tone.high"),
+    :one_channel(3, "low_cut"),
+    :whole_channel(1),
+  ]
+
+  expect not safes.clear(:one_channel(3, "eq"))
+  expect safes.clear(:one_channel(3, "tone.on"))
+  expect safe_fields(safes, 3) == ["tone.high", "low_cut"]
+}

@@ -48,6 +48,12 @@ test "setting, clearing or asking about a safe on a negative channel is refused"
   expect safes.list() == [:every_channel("eq")]
 }
 
+test "a safe's negative channel is named before its misspelled path" {
+  var safes = Safes<Strip>()
+  expect safes.set(:one_channel(-1, "gian")) fails NegativeChannel(failure)
+    and "{failure}" == "channels count from 0, so there's no channel -1"
+}
+
 test "a safe on a channel that the console lacks is kept" {
   expect safes_of([:one_channel(7, "eq")]).list() == [:one_channel(7, "eq")]
 }
