@@ -174,7 +174,7 @@ pub fn recall_with_safes<S: Recallable>(
   report = recall(edit live, stored.outside(safe_paths), scope)
 
   RecalledWithSafes {
-    not_in_scene: report.not_in_scene.filter(at => not path.is_inside_any(at, safe_paths)),
+    not_in_scene: report.not_in_scene.filter(at => not path.is_within_any_or_root(at, safe_paths)),
     not_in_strip: report.not_in_strip,
     held_back,
   }
@@ -186,7 +186,7 @@ fn mismatches(changes: Map<Text, Value>, present: Map<Text, Value>) -> Recalled 
   for at, _ in present {
     // A variant or a List that the scene lacks is kept whole, whatever is stored below its path.
     // It's stored before its contents, so it's already in the set.
-    if not changes.has(at) or path.is_below_any(at, kept) { kept.add(at) }
+    if not changes.has(at) or path.is_below_any_or_root(at, kept) { kept.add(at) }
   }
 
   Recalled {
@@ -403,18 +403,18 @@ fn StoredStrip.in_scope<S: Recallable>(self, scope: Scope<S>) -> Map<Text, Value
 }
 
 fn StoredStrip.inside(self, parents: Set<Text>) -> StoredStrip {
-  StoredStrip { values: @values.filter((at, _) => path.is_inside_any(at, parents)) }
+  StoredStrip { values: @values.filter((at, _) => path.is_within_any_or_root(at, parents)) }
 }
 
 fn StoredStrip.outside(self, parents: Set<Text>) -> StoredStrip {
   claim every at: Text {
     identical(
       result.values.get(at),
-      if path.inside_any(at, parents) { none } else { @values.get(at) },
+      if path.within_any_or_root(at, parents) { none } else { @values.get(at) },
     )
   }
 
   var rest = copy self
-  rest.values.retain((at, _) => not path.is_inside_any(at, parents))
+  rest.values.retain((at, _) => not path.is_within_any_or_root(at, parents))
   rest
 }

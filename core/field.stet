@@ -53,8 +53,8 @@ pub spec fn lists(fields: [Field], wanted: Str) -> Bool {
   any field in fields { field.path == wanted }
 }
 
-pub spec fn are_inside(fields: [Field], at: Str) -> Bool {
-  every field in fields { path.inside(field.path, at) }
+pub spec fn are_within_or_root(fields: [Field], at: Str) -> Bool {
+  every field in fields { path.within_or_root(field.path, at) }
 }
 
 // No field has another's path, or is below another.
@@ -81,7 +81,7 @@ pub proof fn one_more_child(fields: [Field], more: [Field], at: Str, names: [Tex
 
   claim if are_children(fields, at, names)
       and are_apart(more)
-      and are_inside(more, path.child_of(at, name)) {
+      and are_within_or_root(more, path.child_of(at, name)) {
     are_children(fields + more, at, names + [name])
   }
 }

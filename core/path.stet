@@ -1,5 +1,8 @@
-// A path is the names that lead from a strip to one of its fields, with dots between them. The
-// strip's own path is empty. A name is an identifier or a position, so it never has a dot.
+// A path is the names that lead from a strip to one of its fields, with dots between them. A name
+// is an identifier or a position, so it never has a dot.
+//
+// The strip's own path is empty, and is called the root. A function whose name ends in `or_root`
+// takes the root to be above every other path. The others don't, so "eq" isn't `within` "".
 
 pub fn child(parent: Str, name: Str) -> Text {
   claim result == child_of(parent, name)
@@ -53,8 +56,23 @@ pub fn is_within(path: Str, parent: Str) -> Bool {
   path.starts_with(parent) and (path.size == parent.size or path[parent.size] == '.')
 }
 
-pub fn is_below_any(path: Str, others: Set<Text>) -> Bool {
-  claim result == any other in others { other != path and inside(path, other) }
+// Whether a path is at or below any of the others. It may be a scene's, and so be of any size.
+pub fn is_within_any_or_root(path: Str, others: Set<Text>) -> Bool {
+  claim result == within_any_or_root(path, others)
+
+  // Looking up each of a damaged path's parents could take the square of its size.
+  if path.size > 256 {
+    return others.any(other => other.is_empty() or is_within(path, other))
+  }
+
+  others.has(path) or is_below_any_or_root(path, others)
+}
+
+// Whether a path is below any of the others. It looks up every parent, so it's only for a short
+// path or a live strip's, which can't be damaged. With those, there may be one of the others for
+// each item of a long List, and going through them all would be the slower way.
+pub fn is_below_any_or_root(path: Str, others: Set<Text>) -> Bool {
+  claim result == any other in others { other != path and within_or_root(path, other) }
 
   if others.is_empty() { return false }
   if others.has("") { return not path.is_empty() }
@@ -66,18 +84,7 @@ pub fn is_below_any(path: Str, others: Set<Text>) -> Bool {
   false
 }
 
-pub fn is_inside_any(path: Str, others: Set<Text>) -> Bool {
-  claim result == inside_any(path, others)
-
-  // Looking up each of a damaged path's parents could take the square of its size.
-  if path.size > 256 {
-    return others.any(other => other.is_empty() or is_within(path, other))
-  }
-
-  others.has(path) or is_below_any(path, others)
-}
-
-// The paths above one, from the top down, leaving out the strip's own.
+// The paths above one, from the top down, leaving out the root.
 pub fn parents(path: Str) -> List<Text> {
   claim every parent: Text { result.has(parent) == path.starts_with(parent + ".") }
 
@@ -122,31 +129,24 @@ pub spec fn within(path: Str, parent: Str) -> Bool {
   path == parent or path.starts_with(parent + ".")
 }
 
-// The same, except that every path is inside the strip's own.
-pub spec fn inside(path: Str, parent: Str) -> Bool { parent == "" or within(path, parent) }
+// The same, except that it's always true if the parent is the root.
+pub spec fn within_or_root(path: Str, parent: Str) -> Bool { parent == "" or within(path, parent) }
 
-pub spec fn inside_any(path: Str, parents: Set<Text>) -> Bool {
+pub spec fn within_any_or_root(path: Str, parents: Set<Text>) -> Bool {
   opaque
-  any parent in parents { inside(path, parent) }
+  any parent in parents { within_or_root(path, parent) }
 }
 
 pub spec fn is_name(name: Str) -> Bool { name != "" and not name.has('.') }
-
-// Whatever covers a field covers the fields below it.
-pub proof fn children_stay_within(at: Str, name: Str, parent: Str) {
-  require not at.is_empty(), is_within(at, parent)
-
-  claim is_within(child(at, name), parent)
-}
 
 pub proof fn within_is_transitive(path: Str, middle: Str, parent: Str) {
   about within(path, middle), within(middle, parent)
   claim if within(path, middle) and within(middle, parent) { within(path, parent) }
 }
 
-pub proof fn children_are_inside(path: Str, at: Str, name: Str) {
+pub proof fn children_are_within(path: Str, at: Str, name: Str) {
   about within(path, child_of(at, name))
-  claim if within(path, child_of(at, name)) { inside(path, at) }
+  claim if within(path, child_of(at, name)) { within_or_root(path, at) }
 }
 
 // No path is below two of a parent's children.

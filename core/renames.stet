@@ -112,7 +112,8 @@ pub fn renamed<S: Recallable>(values: Values, renames: Renames<S>) -> Values {
 fn Renames.is_current(self, values: Values) -> Bool {
   claim result == has_just_fields<S>(values)
 
-  @fields.all(field => values.has(field)) and values.all((at, _) => path.is_inside_any(at, @fields))
+  @fields.all(field => values.has(field))
+    and values.all((at, _) => path.is_within_any_or_root(at, @fields))
 }
 
 // The position of the rename with the longest old path that covers a path.
@@ -207,6 +208,6 @@ spec fn is_taken_along(before: Values, after: Values, index: Int) -> Bool {
 pub spec fn has_just_fields<S: Recallable>(values: Values) -> Bool {
   opaque
   (every at: Text { not S.has_field("", at) or values.has(at) }) and every at, _ in values {
-    any owner: Text { S.has_field("", owner) and path.inside(at, owner) }
+    any owner: Text { S.has_field("", owner) and path.within_or_root(at, owner) }
   }
 }

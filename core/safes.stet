@@ -78,7 +78,7 @@ pub fn check_channel(channel: Int?) fails NegativeChannel {
 // The safes of a console whose strips have type S.
 pub type Safes<S: Recallable> {
   // Each safe as it was written, with the paths that it stands for. A whole channel's is the
-  // strip's own, which is empty.
+  // root, which is empty.
   listings: Map<Safe, List<Text>>,
 }
   claim every safe, listing in @listings { is_valid<S>(safe) and is_listing<S>(safe, listing) }
@@ -88,7 +88,7 @@ spec fn is_listing<S: Recallable>(safe: Safe, listing: [Text]) -> Bool {
   every channel: Int {
     every field: Text {
       protects<S>(safe, channel, field)
-        == (safe.is_on(channel) and any at in listing { path.inside(field, at) })
+        == (safe.is_on(channel) and any at in listing { path.within_or_root(field, at) })
     }
   }
 }
@@ -161,27 +161,27 @@ pub fn Safes.is_safe(self, channel: Int, field: Str) -> Bool fails NegativeChann
   claim if succeeds { result == @covers(channel, field) }
 
   check_channel(channel)
-  path.is_inside_any(field, paths_on(self, channel))
+  path.is_within_any_or_root(field, paths_on(self, channel))
 }
 
 // The paths that are safe on a channel, with all that's below them.
 pub fn paths_on<S: Recallable>(safes: Safes<S>, channel: Int) -> Set<Text> {
   claim every field: Text {
-    path.inside_any(field, result) == safes.covers(channel, field)
+    path.within_any_or_root(field, result) == safes.covers(channel, field)
   }
 
   var found = Set<Text>()
   for safe, listing in safes.listings {
     // Our own proofs pass without these steps, but an importer's need them.
     invariant every field: Text {
-      path.inside_any(field, found) == any done, _ in safes.listings {
+      path.within_any_or_root(field, found) == any done, _ in safes.listings {
         not _rest.has(done) and protects<S>(done, channel, field)
       }
     }
 
     prove every field: Text {
       protects<S>(safe, channel, field)
-        == (safe.is_on(channel) and any at in listing { path.inside(field, at) })
+        == (safe.is_on(channel) and any at in listing { path.within_or_root(field, at) })
     }
 
     if safe.is_on(channel) { found.extend(listing) }

@@ -17,7 +17,7 @@ pub trait Recallable: Owned + Copy reads, builds {
     claim if changes.is_empty() {
       every wanted: Text { Self.has_field(at, wanted) == field.lists(result, wanted) }
     }
-    claim if changes.is_empty() { field.are_inside(result, at) }
+    claim if changes.is_empty() { field.are_within_or_root(result, at) }
     claim if changes.is_empty() { field.are_apart(result) }
 
   // Whether this type, at a path, has a field whose path is `wanted`.
@@ -78,8 +78,8 @@ pub spec fn adds_only_fields<T: Recallable>(before: Values, after: Values, at: S
   opaque
   every key: Text {
     if after.has(key) and not before.has(key) {
-      path.inside(key, at)
-        and any owner: Text { T.has_field(at, owner) and path.inside(key, owner) }
+      path.within_or_root(key, at)
+        and any owner: Text { T.has_field(at, owner) and path.within_or_root(key, owner) }
     }
   }
 }
