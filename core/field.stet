@@ -29,14 +29,7 @@ pub fn narrow(edit fields: List<Field>, at: Str, rules: [Rule]) {
   claim fields.size == old fields.size
     and every index, field in fields { field.path == (old fields)[index].path }
 
-  for rule in rules {
-    for limit in rule.limits {
-      pattern = path.join(at, limit.pattern)
-      for edit field in fields {
-        if path.matches(field.path, pattern) { field.range.narrow(limit.range) }
-      }
-    }
-  }
+  for edit field in fields { rule.narrow(edit field.range, field.path, at, rules) }
 }
 
 pub fn append(edit fields: List<Field>, take more: List<Field>) {

@@ -37,15 +37,11 @@ pub fn join(parent: Str, rest: Str) -> Text {
   if rest.is_empty() { parent } else { child(parent, rest) }
 }
 
-// Whether a path is the same as a pattern, in which `*` stands for any position.
-pub fn matches(path: Str, pattern: Str) -> Bool {
-  if not pattern.has('*') { return path == pattern }
-
-  names = path.split('.').list()
-  wanted = pattern.split('.').list()
-  names.size == wanted.size and every at, name in names {
-    name == wanted[at] or wanted[at] == "*" and name.to_int() is not none
-  }
+// The rest of a path after a parent, which undoes `join`. It's none if the path is elsewhere.
+pub fn after(path: Str, parent: Str) -> Str? {
+  if parent.is_empty() { return path }
+  rest = try path.strip_prefix(parent)
+  if rest.is_empty() { rest } else { rest.strip_prefix(".") }
 }
 
 // Whether a path is the same as another, or below it. So "eq.on" is within "eq", but "eq_linked"

@@ -101,7 +101,7 @@ fn subject(broken: Rule, at: Str, fields: [Field]) -> Text {
   others = broken.limits.filter(limit => not fields.any(field => limit.applies_to(field.path, at)))
 
   var found: Text? = none
-  for name in broken.mentions + others.map(limit => limit.pattern) {
+  for name in broken.mentions + others.map(limit => limit.target) {
     // A name is cut back to the part of it that the strip has, as "label.size" is to "label".
     wanted = path.join(at, name)
     known = fields.map(field => path.common(wanted, field.path)).max_by(each => each.size) else at
@@ -117,11 +117,6 @@ internal fn Refusal.narrowed(take self, at: Str, rules: [Rule]) -> Refusal {
   claim result.path == old @path and identical(result.reason, old @reason)
 
   var refused = self
-  for each in rules {
-    for limit in each.limits {
-      if limit.applies_to(refused.path, at) { refused.range.narrow(limit.range) }
-    }
-  }
-
+  rule.narrow(edit refused.range, refused.path, at, rules)
   refused
 }

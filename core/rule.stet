@@ -6,9 +6,9 @@ import ./path
 import ./range { Range }
 import ./tokens
 
-// A range that the fields at a pattern have to be in. The pattern is a path from the type that has
-// the rule, in which `*` stands for every position.
-pub data Limit { pattern: Text, range: Range }
+// A range that some fields have to be in. Their target is a path from the type that has the rule,
+// in which `*` stands for every position. It isn't a pattern, whose `*` would fit a name too.
+pub data Limit { target: Text, range: Range }
 
 // One condition of a `where`, or one claim.
 pub data Rule {
@@ -24,12 +24,30 @@ pub fn read(declared: type_parts.Rule) -> Rule {
   text = Text(declared.message else declared.source)
   known = declared.range else return Rule { ..read_source(declared.source), text }
   if known.unit is not :number { return Rule { text, mentions: [known.part] } }
-  Rule { text, limits: [Limit { pattern: known.part, range: range.of(known) }], is_one_range: true }
+  Rule { text, limits: [Limit { target: known.part, range: range.of(known) }], is_one_range: true }
 }
 
 // `at` is the path of the type that has the rule.
 pub fn Limit.applies_to(self, field: Str, at: Str) -> Bool {
-  path.matches(field, path.join(at, @pattern))
+  rest = path.after(field, at) else return false
+  if not @target.has('*') { return rest == @target }
+
+  var names = rest.split('.')
+  for wanted in @target.split('.') {
+    name = names.next() else return false
+    if name != wanted and not (wanted == "*" and name.to_int() is not none) { return false }
+  }
+
+  names.next() is none
+}
+
+// Narrows one field's range by the rules of the type that's at a path.
+pub fn narrow(edit known: Range, field: Str, at: Str, rules: [Rule]) {
+  for rule in rules {
+    for limit in rule.limits {
+      if limit.applies_to(field, at) { known.narrow(limit.range) }
+    }
+  }
 }
 
 // Whether the rule is just a range for this field.
@@ -37,7 +55,7 @@ pub fn Rule.is_range_of(self, field: Str, at: Str) -> Bool {
   @is_one_range and @limits.any(limit => limit.applies_to(field, at))
 }
 
-// The pattern that each name stands for, apart from the names of fields.
+// The target that each name stands for, apart from the names of fields.
 type Names = Map<Text, Text>
 
 fn read_source(source: Str) -> Rule {
@@ -89,9 +107,9 @@ fn receiver_of_all(words: [Text]) -> List<Text>? {
 
 // Adds a condition on each item of an array or a List.
 fn Rule.add_each(edit self, item: Str, items: [Text], condition: [Text], names: Names) {
-  pattern = pattern_of(items, names) else return @mention(items + condition, names)
+  target = target_of(items, names) else return @mention(items + condition, names)
   var inner = copy names
-  inner[item] = path.child(pattern, "*")
+  inner[item] = path.child(target, "*")
   @add_all(condition, inner)
 }
 
@@ -100,7 +118,7 @@ fn Rule.add_comparisons(edit self, words: [Text], names: Names) {
   operands = tokens.split(words, is_operator)
   is_plain = operands.all(
     each => number_of(each) is not none
-      or pattern_of(each[if each.first() == "-" { 1 } else { 0 }..], names) is not none
+      or target_of(each[if each.first() == "-" { 1 } else { 0 }..], names) is not none
   )
   if not is_plain { return @mention(words, names) }
 
@@ -125,10 +143,10 @@ fn Rule.add_comparisons(edit self, words: [Text], names: Names) {
 fn is_operator(word: Text) -> Bool { word is "<" | "<=" | ">" | ">=" | "is" | ".." | "..=" }
 
 fn Rule.add_comparison(edit self, lesser: [Text], greater: [Text], is_open: Bool, names: Names) {
-  if number_of(lesser) is some(low) and pattern_of(greater, names) is some(pattern) {
-    @limits.push(Limit { pattern, range: Range { low: range.bound(low, is_open) } })
-  } else if number_of(greater) is some(high) and pattern_of(lesser, names) is some(pattern) {
-    @limits.push(Limit { pattern, range: Range { high: range.bound(high, is_open) } })
+  if number_of(lesser) is some(low) and target_of(greater, names) is some(target) {
+    @limits.push(Limit { target, range: Range { low: range.bound(low, is_open) } })
+  } else if number_of(greater) is some(high) and target_of(lesser, names) is some(target) {
+    @limits.push(Limit { target, range: Range { high: range.bound(high, is_open) } })
   } else {
     @mention(lesser, names)
     @mention(greater, names)
@@ -140,7 +158,7 @@ fn Rule.mention(edit self, words: [Text], names: Names) {
   for at, word in words {
     // A method may read all of what it's called on.
     named = if words.get(at + 1) == "(" { word.cut_last('.').0 } else { word[..] }
-    if pattern_of([Text(named)], names) is some(pattern) { @mentions.push(pattern) }
+    if target_of([Text(named)], names) is some(target) { @mentions.push(target) }
   }
 }
 
@@ -162,24 +180,24 @@ fn number_of(words: [Text]) -> Text? {
   "{sign}{digits}"
 }
 
-// The pattern for a field that's written as `inner.gain` or `bands[2].gain`.
-fn pattern_of(words: [Text], names: Names) -> Text? {
+// The target for a field that's written as `inner.gain` or `bands[2].gain`.
+fn target_of(words: [Text], names: Names) -> Text? {
   first = try words.first()
   initial = try first.get(0)
   if not (initial.is_letter() or initial == '_') { return none }
 
   (name, below) = first.cut('.')
-  var pattern = path.join(names.get(name) else name, below else "")
+  var target = path.join(names.get(name) else name, below else "")
   var rest = words[1..]
   loop {
     match rest {
-      [] => return pattern
+      [] => return target
       ["[", index, "]", ..] if index.to_int() is some(position) => {
-        pattern = path.item(pattern, position)
+        target = path.item(target, position)
         rest = rest[3..]
       }
       [".", member, ..] => {
-        pattern = path.child(pattern, member)
+        target = path.child(target, member)
         rest = rest[2..]
       }
       else => return none

@@ -1,5 +1,5 @@
 fn limits(source: Str) -> Text {
-  read_source(source).limits.map(limit => "{limit.pattern} {limit.range}").join(", ")
+  read_source(source).limits.map(limit => "{limit.target} {limit.range}").join(", ")
 }
 
 test limits {
