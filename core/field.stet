@@ -2,7 +2,6 @@
 import ./path
 import ./range { Range }
 import ./rule { Rule }
-import ./value { Value }
 
 pub type Kind = flag | whole | real | decimal | duration | text | choice(List<Text>) | list
 
@@ -12,16 +11,6 @@ pub data Field {
   kind: Kind,
   range: Range = Range {},
   is_f32: Bool = false,  // If so, each of its bounds stands for the nearest F32.
-}
-
-// Whether a stored value that's of the field's kind is outside its range. A float is taken at the
-// field's size, since another build may have stored the other.
-internal fn Field.excludes(self, stored: Value) -> Bool {
-  match stored {
-    :real(number) if @is_f32 => @range.excludes(:real32(F32(number)))
-    :real32(number) if not @is_f32 => @range.excludes(:real(F64(number)))
-    else => @range.excludes(stored)
-  }
 }
 
 // Narrows the fields' ranges by the rules of the type that's at a path.

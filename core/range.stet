@@ -38,7 +38,7 @@ pub fn between<N: Number>(low: N, high: N) -> Range {
   }
 }
 
-pub fn of_any_duration() -> Range {
+fn of_any_duration() -> Range {
   longest = Duration.from_seconds(Int.max_value()).micros()  // It's clamped to the longest.
   Range { low: bound("-{longest}us", false), high: bound("{longest}us", false) }
 }
@@ -58,24 +58,53 @@ internal fn Range.narrow(edit self, other: Range) {
   }
 }
 
-// Whether a stored number is outside the range.
-internal fn Range.excludes(self, stored: Value) -> Bool {
-  @low is some(low) and not low.admits(stored, :low)
-    or @high is some(high) and not high.admits(stored, :high)
+// Whether a stored number is outside a field's range. `is_f32` is about the field, and not the
+// number, which another build may have stored at the other size.
+internal fn Range.excludes(self, stored: Value, is_f32: Bool = false) -> Bool {
+  @low is some(low) and not low.admits(stored, is_f32, :low)
+    or @high is some(high) and not high.admits(stored, is_f32, :high)
 }
+
+// Says that a refused number is outside the range, in terms that don't make it look to be inside.
+internal fn Range.describe_outside(self, stored: Value) -> Text {
+  match stored {
+    // A float that's inside at its own size was refused at the other, and so is shown at that one.
+    :real(number) if not @excludes(stored, is_f32: false) => outside(F32(number), self)
+    :real32(number) if not @excludes(stored, is_f32: true) => outside(F64(number), self)
+
+    // A Duration's own limits are too wide to be worth listing, but a damaged one can be past them.
+    :microseconds(_) if not @excludes(stored) => {
+      var enforced = copy self
+      enforced.narrow(of_any_duration())
+      outside(stored, enforced)
+    }
+    else => outside(stored, self)
+  }
+}
+
+fn outside<N: Shown>(number: N, range: Range) -> Text { "{number} is outside its range, {range}" }
 
 type Side = low | high
 
-// Each kind is compared as a field of that kind would. As an F64, the F32 0.1 is more than 0.1.
-fn Bound.admits(self, stored: Value, side: Side) -> Bool {
+// Each kind is compared as a field of that kind would.
+fn Bound.admits(self, stored: Value, is_f32: Bool, side: Side) -> Bool {
   match stored {
     :whole(number) if @whole() is some(end) => @is_inside(number, end, side)
     :whole(number) => @is_inside(F64(number), @amount, side)
-    :real(number) => @is_inside(number, @amount, side)
-    :real32(number) => @is_inside(number, F32(@amount), side)
+    :real(number) => @admits_float(number, is_f32, side)
+    :real32(number) => @admits_float(number, is_f32, side)
     :decimal(digits) if digits.to_float() is some(number) => @is_inside(number, @amount, side)
     :microseconds(count) => @is_inside(F64(count), (@amount * 1e6).round(), side)
     else => true
+  }
+}
+
+// The number and the bound are both taken at the field's size. As an F64, the F32 0.1 is over 0.1.
+fn Bound.admits_float(self, number: F64, is_f32: Bool, side: Side) -> Bool {
+  if is_f32 {
+    @is_inside(F32(number), F32(@amount), side)
+  } else {
+    @is_inside(number, @amount, side)
   }
 }
 

@@ -20,41 +20,21 @@ Refusal is Shown {
   fn text(self) -> Text {
     subject = if @path.is_empty() { "the strip" } else { @path }
     problem = match @reason {
-      :out_of_range(stored) =>
-        return "{subject}: {@shown(stored)} is outside its range, {@range_outside(stored)}"
-      :inexact(stored) => "{stored} can't be held exactly"
-      :wrong_kind(stored) => "{stored} is the wrong kind of value"
-      :unknown_choice(name) => "there's no choice called {name}"
+      :out_of_range(stored) => @range.describe_outside(stored)
+      :inexact(stored) => @with_range("{stored} can't be held exactly")
+      :wrong_kind(stored) => @with_range("{stored} is the wrong kind of value")
+      :unknown_choice(name) => @with_range("there's no choice called {name}")
+      :missing => @with_range("the scene has no value for it")
       // The rule may have a bound that couldn't be read, so the range could include the value.
-      :broken_rule(rule) => return "{subject}: the recall would break the rule `{rule}`"
-      :missing => "the scene has no value for it"
+      :broken_rule(rule) => "the recall would break the rule `{rule}`"
     }
 
-    aside = if @range == Range {} { "" } else { " (its range is {@range})" }
-    "{subject}: {problem}{aside}"
+    "{subject}: {problem}"
   }
 }
 
-// A float that's only out of range at its field's size is shown at that size, or it would look to
-// be inside.
-fn Refusal.shown(self, stored: Value) -> Value {
-  if @range.excludes(stored) { return stored }
-
-  match stored {
-    :real32(number) => :real(number)
-    :real(number) => :real32(F32(number))
-    else => stored
-  }
-}
-
-// A Duration's own limits are too wide to be worth listing, but a damaged value can be past them.
-fn Refusal.range_outside(self, stored: Value) -> Range {
-  var shown = copy @range
-  if stored is :microseconds(_) and not shown.excludes(stored) {
-    shown.narrow(range.of_any_duration())
-  }
-
-  shown
+fn Refusal.with_range(self, take problem: Text) -> Text {
+  if @range == Range {} { problem } else { "{problem} (its range is {@range})" }
 }
 
 // Whether a reason tells the truth about what's stored at its refusal's path.
@@ -84,7 +64,7 @@ pub fn Breach.refusal(self, changes: Values) -> Refusal {
 
   for each in @fields {
     stored = changes.get(each.path) else continue
-    if each.excludes(stored) or @rule.is_range_of(each.path, @at) {
+    if each.range.excludes(stored, each.is_f32) or @rule.is_range_of(each.path, @at) {
       return Refusal { path: each.path, reason: :out_of_range(stored), range: each.range }
     }
   }
