@@ -175,17 +175,9 @@ every wrapper of Recallable is Recallable {
   }
 
   fn recalled(live: Self?, at: Str, changes: Changes) -> Self fails Refusal | Breach {
-    Self { for part<F> => F.recalled(live.map(all => all[part]), at, changes) } catch failure {
-      match failure {
-        Refusal(below) => fail below.narrowed(at, rules)
-        Breach(below) => fail below.narrowed(at, rules)
-        Unmet(unmet) => fail Breach {
-          rule: rules[unmet.rule],
-          at,
-          fields: Self.fields(at, changes.values),
-        }
-      }
-    }
+    under_rules<Self>(rules, at, changes, () => Self {
+      for part<F> => F.recalled(live.map(all => all[part]), at, changes)
+    })
   }
 
   fn changed_fields(self, at: Str, changes: Values) -> List<Text> {
@@ -263,23 +255,13 @@ every record of Recallable is Recallable {
     // effect, the settings that it lacks start at their defaults.
     is_new = live is none and changes.has_any_within(at)
 
-    built = Self {
+    built = under_rules<Self>(rules, at, changes, () => Self {
       for part<F> => F.recalled(
         if is_new { part.default() } else { live.map(all => all[part]) },
         path.member(at, part.name, part.index),
         changes,
       )
-    } catch failure {
-      match failure {
-        Refusal(below) => fail below.narrowed(at, rules)
-        Breach(below) => fail below.narrowed(at, rules)
-        Unmet(unmet) => fail Breach {
-          rule: rules[unmet.rule],
-          at,
-          fields: Self.fields(at, changes.values),
-        }
-      }
-    }
+    })
 
     // Our own proofs pass without this step, but an importer's need it for a record of 20 fields.
     prove every wanted: Self {
@@ -540,6 +522,27 @@ List<T: Recallable> is Recallable {
     }
 
     []
+  }
+}
+
+// Builds the type that's at a path, which has these rules. They narrow the ranges in a failure from
+// further down, and one that isn't met is a failure of its own.
+inline fn under_rules<T: Recallable>(
+  rules: [Rule],
+  at: Str,
+  changes: Changes,
+  build: fn() -> T fails Refusal | Breach | Unmet,
+) -> T fails Refusal | Breach {
+  build() catch failure {
+    match failure {
+      Refusal(below) => fail below.narrowed(at, rules)
+      Breach(below) => fail below.narrowed(at, rules)
+      Unmet(unmet) => fail Breach {
+        rule: rules[unmet.rule],
+        at,
+        fields: T.fields(at, changes.values),
+      }
+    }
   }
 }
 
