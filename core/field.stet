@@ -18,6 +18,9 @@ pub fn narrow(edit fields: List<Field>, at: Str, rules: [Rule]) {
   claim fields.size == old fields.size
     and every index, field in fields { field.path == (old fields)[index].path }
 
+  // This follows from the last one, but an importer's proofs need it for a wide record.
+  claim every wanted: Text { lists(fields, wanted) == lists(old fields, wanted) }
+
   for edit field in fields { rule.narrow(edit field.range, field.path, at, rules) }
 }
 
