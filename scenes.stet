@@ -237,32 +237,19 @@ pub fn recall_scene<S: Recallable>(
   claim if fails { identical(console, old console) }
   claim if succeeds {
     result.size == console.size and every channel, outcome in result {
-      is_outcome(
-        outcome,
-        (old console)[channel],
-        console[channel],
-        channels.has(channel),
-        scene.strips.get(channel),
-        scope,
-      )
+      (before, after) = ((old console)[channel], console[channel])
+      if channels.has(channel) and scene.strips.get(channel) is some(stored) {
+        is_outcome(outcome, before, after, stored, scope)
+      } else {
+        identical(after, before)
+          and if channels.has(channel) { outcome is :not_stored } else { outcome is :not_chosen }
+      }
     }
   }
 
-  check_channels(channels, console.size)
-  var outcomes = List<Outcome>()
-  for channel in 0..console.size {
-    outcomes.push(
-      if not channels.has(channel) {
-        :not_chosen
-      } else if scene.strips.get(channel) is some(stored) {
-        try_recall(edit console[channel], stored, scope)
-      } else {
-        :not_stored
-      }
-    )
-  }
-
-  outcomes
+  recall_channels<S, Outcome>(edit console, scene, channels, (live, stored, _) => {
+    :recalled(recall(edit live, stored, scope))
+  })
 }
 
 // The same, except that what's safe on each channel is treated as out of scope there.
@@ -277,33 +264,45 @@ pub fn recall_scene_with_safes<S: Recallable>(
   claim if fails { identical(console, old console) }
   claim if succeeds {
     result.size == console.size and every channel, outcome in result {
+      (before, after) = ((old console)[channel], console[channel])
       if channels.has(channel) and scene.strips.get(channel) is some(stored) {
-        is_outcome_with_safes(
-          outcome,
-          (old console)[channel],
-          console[channel],
-          stored,
-          scope,
-          safes,
-          channel,
-        )
+        is_outcome_with_safes(outcome, before, after, stored, scope, safes, channel)
       } else {
-        identical(console[channel], (old console)[channel])
+        identical(after, before)
           and if channels.has(channel) { outcome is :not_stored } else { outcome is :not_chosen }
       }
     }
   }
 
-  check_channels(channels, console.size)
-  var outcomes = List<OutcomeWithSafes>()
+  recall_channels<S, OutcomeWithSafes>(edit console, scene, channels, (live, stored, channel) => {
+    report = recall_with_safes(edit live, stored, scope, safes, channel) catch NegativeChannel(_) {
+      never
+    }
+
+    :recalled(report)
+  })
+}
+
+// Goes through a console, and recalls each chosen channel that the scene has.
+inline fn recall_channels<S: Recallable, O: ChannelOutcome>(
+  edit console: [S],
+  scene: Scene,
+  channels: [Int],
+  recall_one: fn(edit S, StoredStrip, Size) -> O fails Refusal,
+) -> List<O> fails UnknownChannel {
+  if channels.first_where(channel => not 0 <= channel < console.size) is some(channel) {
+    fail UnknownChannel { channel }
+  }
+
+  var outcomes = List<O>()
   for channel in 0..console.size {
     outcomes.push(
       if not channels.has(channel) {
-        :not_chosen
+        O.if_not_chosen()
       } else if scene.strips.get(channel) is some(stored) {
-        try_recall_with_safes(edit console[channel], stored, scope, safes, channel)
+        recall_one(edit console[channel], stored, channel) catch refused { O.if_refused(refused) }
       } else {
-        :not_stored
+        O.if_not_stored()
       }
     )
   }
@@ -311,31 +310,53 @@ pub fn recall_scene_with_safes<S: Recallable>(
   outcomes
 }
 
-fn check_channels(channels: [Int], console_size: Int) fails UnknownChannel {
-  if channels.first_where(channel => not 0 <= channel < console_size) is some(channel) {
-    fail UnknownChannel { channel }
-  }
+// The cases that are the same with safes and without.
+trait ChannelOutcome: Owned {
+  if_not_chosen() -> Self
+  if_not_stored() -> Self
+  if_refused(take refused: Refusal) -> Self
 }
 
-// What an outcome says about one channel's strip, before and after.
+Outcome is ChannelOutcome {
+  fn if_not_chosen() -> Self { :not_chosen }
+  fn if_not_stored() -> Self { :not_stored }
+  fn if_refused(take refused: Refusal) -> Self { :refused(refused) }
+}
+
+OutcomeWithSafes is ChannelOutcome {
+  fn if_not_chosen() -> Self { :not_chosen }
+  fn if_not_stored() -> Self { :not_stored }
+  fn if_refused(take refused: Refusal) -> Self { :refused(refused) }
+}
+
+// What an outcome says about a strip, before and after a stored one was recalled into it.
 spec fn is_outcome<S: Recallable>(
   outcome: Outcome,
   before: S,
   after: S,
-  is_chosen: Bool,
-  stored: StoredStrip?,
+  stored: StoredStrip,
   scope: Scope<S>,
 ) -> Bool {
-  if not is_chosen { return outcome is :not_chosen and identical(after, before) }
-  found = stored else return outcome is :not_stored and identical(after, before)
-  changes = found.in_scope(scope)
+  any changes: Map<Text, Value> {
+    are_in_scope(changes, stored, scope) and match outcome {
+      :recalled(_) => after.is_recall_of(some(before), "", changes)
+      :refused(refused) => identical(after, before)
+        and refusal.quotes(refused.reason, changes.get(refused.path))
+        and every wanted: S { not wanted.is_recall_of(some(before), "", changes) }
+      :not_chosen | :not_stored => false
+    }
+  }
+}
 
-  match outcome {
-    :recalled(_) => after.is_recall_of(some(before), "", changes)
-    :refused(refused) => identical(after, before)
-      and refusal.quotes(refused.reason, changes.get(refused.path))
-      and every wanted: S { not wanted.is_recall_of(some(before), "", changes) }
-    :not_chosen | :not_stored => false
+// Whether these are just the stored values that are in scope. It mustn't call `in_scope`, since an
+// importer's proofs couldn't tell that the call returns.
+spec fn are_in_scope<S: Recallable>(
+  changes: Map<Text, Value>,
+  stored: StoredStrip,
+  scope: Scope<S>,
+) -> Bool {
+  every at: Text {
+    identical(changes.get(at), if scope.covers(at) { stored.values.get(at) } else { none })
   }
 }
 
@@ -357,39 +378,13 @@ internal spec fn is_outcome_with_safes<S: Recallable>(
   }
 
   any rest: StoredStrip {
-    is_outcome(plain, before, after, true, some(rest), scope) and every at: Text {
+    is_outcome(plain, before, after, rest, scope) and every at: Text {
       identical(
         rest.values.get(at),
         if safes.covers(channel, at) { none } else { stored.values.get(at) },
       )
     }
   }
-}
-
-fn try_recall<S: Recallable>(edit live: S, stored: StoredStrip, scope: Scope<S>) -> Outcome {
-  claim is_outcome(result, old live, live, true, some(stored), scope)
-
-  recalled = recall(edit live, stored, scope) catch refused { return :refused(refused) }
-  :recalled(recalled)
-}
-
-fn try_recall_with_safes<S: Recallable>(
-  edit live: S,
-  stored: StoredStrip,
-  scope: Scope<S>,
-  safes: Safes<S>,
-  channel: Size,
-) -> OutcomeWithSafes {
-  claim is_outcome_with_safes(result, old live, live, stored, scope, safes, channel)
-
-  recalled = recall_with_safes(edit live, stored, scope, safes, channel) catch failure {
-    match failure {
-      Refusal(refused) => return :refused(refused)
-      NegativeChannel(_) => never
-    }
-  }
-
-  :recalled(recalled)
 }
 
 fn StoredStrip.in_scope<S: Recallable>(self, scope: Scope<S>) -> Map<Text, Value> {
