@@ -1,6 +1,9 @@
 // Scoped scene recall for a mixing console's channel strips, whatever record type they have.
+// This file has the public types and calls, and what they claim. The workings are in core/.
 
 pub module
+
+part core/recalls
 
 must be proved
 
@@ -122,32 +125,36 @@ pub fn store<S: Recallable>(live: S) -> StoredStrip {
   StoredStrip { values }
 }
 
+pub fn store_scene<S: Recallable>(console: [S]) -> Scene {
+  Scene { strips: console.map(live => store(live)) }
+}
+
 // Copies the stored fields that are in scope into the live strip. If any of them doesn't fit, the
 // recall is refused, and the live strip doesn't change at all.
 pub fn recall<S: Recallable>(edit live: S, stored: StoredStrip, scope: Scope<S>) -> Recalled
     fails Refusal {
   claim if fails { identical(live, old live) }
   claim if succeeds {
-    live.is_recall_of(some(old live), "", stored.in_scope(scope))
+    live.is_recall_of(some(old live), "", stored.in_scope(scope).values)
   }
 
   claim if fails refused {
-    refusal.quotes(refused.reason, stored.in_scope(scope).get(refused.path))
+    refusal.quotes(refused.reason, stored.in_scope(scope).values.get(refused.path))
   }
 
   // It's refused only if the type has no value that would do.
   claim every wanted: S {
-    if wanted.is_recall_of(some(old live), "", stored.in_scope(scope)) {
+    if wanted.is_recall_of(some(old live), "", stored.in_scope(scope).values) {
       succeeds and identical(live, wanted)
     }
   }
 
-  changes = Changes(stored.in_scope(scope))
+  changes = Changes(stored.in_scope(scope).values)
   live = S.recalled(copy live, "", changes) catch refusal.Breach(breach) {
     fail breach.refusal(changes.values)
   }
 
-  mismatches(changes.values, store(live).in_scope(scope))
+  mismatches(changes.values, store(live).in_scope(scope).values)
 }
 
 // Recalls one strip as a given channel. What's safe on that channel is treated as out of scope.
@@ -170,7 +177,7 @@ pub fn recall_with_safes<S: Recallable>(
 
   check_channel(channel)
   safe_paths = paths_on(safes, channel)
-  held_back = live.changed_fields("", stored.inside(safe_paths).in_scope(scope))
+  held_back = live.changed_fields("", stored.inside(safe_paths).in_scope(scope).values)
   report = recall(edit live, stored.outside(safe_paths), scope)
 
   RecalledWithSafes {
@@ -178,51 +185,6 @@ pub fn recall_with_safes<S: Recallable>(
     not_in_strip: report.not_in_strip,
     held_back,
   }
-}
-
-// Compares the values that a recall was given with those that the strip has after it.
-fn mismatches(changes: Map<Text, Value>, present: Map<Text, Value>) -> Recalled {
-  var kept = Set<Text>()
-  for at, _ in present {
-    // A variant or a List that the scene lacks is kept whole, whatever is stored below its path.
-    // It's stored before its contents, so it's already in the set.
-    if not changes.has(at) or path.is_below_any_or_root(at, kept) { kept.add(at) }
-  }
-
-  Recalled {
-    not_in_scene: kept.keys(),
-    not_in_strip: changes.filter_map((at, _) => if kept.has(at) or not present.has(at) {
-      at
-    } else {
-      none
-    }),
-  }
-}
-
-pub fn store_scene<S: Recallable>(console: [S]) -> Scene {
-  Scene { strips: console.map(live => store(live)) }
-}
-
-// Puts a stored strip through a table of renames. Only its paths change.
-pub fn rename<S: Recallable>(stored: StoredStrip, renames: Renames<S>) -> StoredStrip {
-  claim is_renaming(stored.values, result.values, renames)
-  claim keeps_fields<S>(stored.values, result.values)
-  claim keeps_holders_apart(stored.values, result.values)
-  claim if has_just_fields<S>(stored.values) { identical(result, stored) }
-
-  StoredStrip { values: renamed(stored.values, renames) }
-}
-
-pub fn rename_scene<S: Recallable>(scene: Scene, renames: Renames<S>) -> Scene {
-  Scene { strips: scene.strips.map(stored => rename(stored, renames)) }
-}
-
-// Puts saved safes through a table of renames, before they're loaded. A field is then safe wherever
-// one of them covers it, by its own path or by an old path that the table leads to it.
-pub fn rename_safes<S: Recallable>(stored: StoredSafes, renames: Renames<S>) -> StoredSafes {
-  claim are_followed(stored.safes, result.safes, renames)
-
-  follow(stored, renames)
 }
 
 // Recalls the chosen channels, which count from 0, and returns an outcome for each of the console's
@@ -283,50 +245,26 @@ pub fn recall_scene_with_safes<S: Recallable>(
   })
 }
 
-// Goes through a console, and recalls each chosen channel that the scene has.
-inline fn recall_channels<S: Recallable, O: ChannelOutcome>(
-  edit console: [S],
-  scene: Scene,
-  channels: [Int],
-  recall_one: fn(edit S, StoredStrip, Size) -> O fails Refusal,
-) -> List<O> fails UnknownChannel {
-  if channels.first_where(channel => not 0 <= channel < console.size) is some(channel) {
-    fail UnknownChannel { channel }
-  }
+// Puts a stored strip through a table of renames. Only its paths change.
+pub fn rename<S: Recallable>(stored: StoredStrip, renames: Renames<S>) -> StoredStrip {
+  claim is_renaming(stored.values, result.values, renames)
+  claim keeps_fields<S>(stored.values, result.values)
+  claim keeps_holders_apart(stored.values, result.values)
+  claim if has_just_fields<S>(stored.values) { identical(result, stored) }
 
-  var outcomes = List<O>()
-  for channel in 0..console.size {
-    outcomes.push(
-      if not channels.has(channel) {
-        O.if_not_chosen()
-      } else if scene.strips.get(channel) is some(stored) {
-        recall_one(edit console[channel], stored, channel) catch refused { O.if_refused(refused) }
-      } else {
-        O.if_not_stored()
-      }
-    )
-  }
-
-  outcomes
+  StoredStrip { values: renamed(stored.values, renames) }
 }
 
-// The cases that are the same with safes and without.
-trait ChannelOutcome: Owned {
-  if_not_chosen() -> Self
-  if_not_stored() -> Self
-  if_refused(take refused: Refusal) -> Self
+pub fn rename_scene<S: Recallable>(scene: Scene, renames: Renames<S>) -> Scene {
+  Scene { strips: scene.strips.map(stored => rename(stored, renames)) }
 }
 
-Outcome is ChannelOutcome {
-  fn if_not_chosen() -> Self { :not_chosen }
-  fn if_not_stored() -> Self { :not_stored }
-  fn if_refused(take refused: Refusal) -> Self { :refused(refused) }
-}
+// Puts saved safes through a table of renames, before they're loaded. A field is then safe wherever
+// one of them covers it, by its own path or by an old path that the table leads to it.
+pub fn rename_safes<S: Recallable>(stored: StoredSafes, renames: Renames<S>) -> StoredSafes {
+  claim are_followed(stored.safes, result.safes, renames)
 
-OutcomeWithSafes is ChannelOutcome {
-  fn if_not_chosen() -> Self { :not_chosen }
-  fn if_not_stored() -> Self { :not_stored }
-  fn if_refused(take refused: Refusal) -> Self { :refused(refused) }
+  follow(stored, renames)
 }
 
 // What an outcome says about a strip, before and after a stored one was recalled into it.
@@ -385,31 +323,4 @@ internal spec fn is_outcome_with_safes<S: Recallable>(
       )
     }
   }
-}
-
-fn StoredStrip.in_scope<S: Recallable>(self, scope: Scope<S>) -> Map<Text, Value> {
-  claim every at: Text {
-    identical(result.get(at), if scope.covers(at) { @values.get(at) } else { none })
-  }
-
-  var changes = copy @values
-  keep_covered(edit changes, scope)
-  changes
-}
-
-fn StoredStrip.inside(self, parents: Set<Text>) -> StoredStrip {
-  StoredStrip { values: @values.filter((at, _) => path.is_within_any_or_root(at, parents)) }
-}
-
-fn StoredStrip.outside(self, parents: Set<Text>) -> StoredStrip {
-  claim every at: Text {
-    identical(
-      result.values.get(at),
-      if path.within_any_or_root(at, parents) { none } else { @values.get(at) },
-    )
-  }
-
-  var rest = copy self
-  rest.values.retain((at, _) => not path.is_within_any_or_root(at, parents))
-  rest
 }
