@@ -28,32 +28,25 @@ pub fn covers<S: Recallable>(chosen: Str, field: Str) -> Bool {
   claim never panics
   claim terminates
 
-  if not chosen.has('*') { return path.is_within(field, chosen) }
-
-  for end, byte in field.bytes {
-    if byte == '.' and picks<S>(chosen, field[..end]) { return true }
-  }
-
-  picks<S>(chosen, field)
+  covers_among(chosen, field, at => named<S>.paths.has(at))
 }
 
 // The same for a path that another build had. Its fields aren't known, so a `*` fits any name.
 pub fn covers_old(chosen: Str, at: Str) -> Bool {
   claim result == reaches_old(chosen, at)
 
+  covers_among(chosen, at, _ => true)
+}
+
+// A pattern covers a path if it fits that path or a parent, and the one that it fits exists.
+inline fn covers_among(chosen: Str, at: Str, exists: fn(Str) -> Bool) -> Bool {
   if not chosen.has('*') { return path.is_within(at, chosen) }
 
   for end, byte in at.bytes {
-    if byte == '.' and fits(at[..end], chosen) { return true }
+    if byte == '.' and fits(at[..end], chosen) and exists(at[..end]) { return true }
   }
 
-  fits(at, chosen)
-}
-
-fn picks<S: Recallable>(pattern: Str, at: Str) -> Bool {
-  claim result == is_fitted<S>(pattern, at)
-
-  fits(at, pattern) and named<S>.paths.has(at)
+  fits(at, chosen) and exists(at)
 }
 
 fn fits(at: Str, pattern: Str) -> Bool {
