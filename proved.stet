@@ -3,8 +3,10 @@
 // fields.
 import ./core/path
 import ./core/pattern
-import ./core/renames { has_just_fields, is_renaming, keeps_fields, keeps_holders_apart }
-import ./core/safes { protects, protects_through }
+import ./core/renames {
+  has_just_fields, is_renaming, keeps_fields, keeps_holders_apart, protects_through,
+}
+import ./core/safes { protects }
 import ./core/strip
 import ./scenes {
   OutcomeWithSafes, Recallable, Refusal, Renames, Safe, Safes, Scene, Scope, StoredStrip,

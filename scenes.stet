@@ -14,8 +14,11 @@ import ./core/field
 import ./core/path
 import ./core/range
 import ./core/refusal
-import ./core/renames { has_just_fields, is_renaming, keeps_fields, keeps_holders_apart, renamed }
-import ./core/safes { are_followed, check_channel, follow, paths_on }
+import ./core/renames {
+  are_followed, has_just_fields, is_renaming, keeps_fields, keeps_holders_apart, renamed_safes,
+  renamed_values,
+}
+import ./core/safes { check_channel, paths_on }
 import ./core/scope { keep_covered }
 import ./core/strip
 import ./core/value
@@ -252,7 +255,7 @@ pub fn rename<S: Recallable>(stored: StoredStrip, renames: Renames<S>) -> Stored
   claim keeps_holders_apart(stored.values, result.values)
   claim if has_just_fields<S>(stored.values) { identical(result, stored) }
 
-  StoredStrip { values: renamed(stored.values, renames) }
+  StoredStrip { values: renamed_values(stored.values, renames) }
 }
 
 pub fn rename_scene<S: Recallable>(scene: Scene, renames: Renames<S>) -> Scene {
@@ -264,7 +267,7 @@ pub fn rename_scene<S: Recallable>(scene: Scene, renames: Renames<S>) -> Scene {
 pub fn rename_safes<S: Recallable>(stored: StoredSafes, renames: Renames<S>) -> StoredSafes {
   claim are_followed(stored.safes, result.safes, renames)
 
-  follow(stored, renames)
+  renamed_safes(stored, renames)
 }
 
 // What an outcome says about a strip, before and after a stored one was recalled into it.

@@ -1,9 +1,10 @@
 // Where the values that older builds stored belong in this one.
-part moves, successors
+part moves, renamed_safes
 
 import ./path
 import ./pattern
 import ./places { Place, Places }
+import ./safes { Safe, StoredSafes, is_valid, protects }
 import ./scope { UnknownPath }
 import ./strip { Recallable }
 import ./value { Values }
@@ -77,7 +78,7 @@ pub fn Renames.of(renames: [(Str, Str)]) -> Renames<S> fails BadRename | Unknown
 }
 
 // The same values in the same order, each at the path that the table leaves it at.
-pub fn renamed<S: Recallable>(values: Values, renames: Renames<S>) -> Values {
+pub fn renamed_values<S: Recallable>(values: Values, renames: Renames<S>) -> Values {
   claim is_renaming(values, result, renames)
   claim keeps_fields<S>(values, result)
   claim keeps_holders_apart(values, result)

@@ -3,7 +3,6 @@ import bytes { Bytes }
 import json { Json }
 import ./path
 import ./pattern
-import ./renames { Renames, successors }
 import ./scope { UnknownPath }
 import ./strip { Recallable }
 
@@ -42,9 +41,9 @@ pub fn Safe.path(self) -> Str? {
   }
 }
 
-fn Safe.is_on(self, channel: Int) -> Bool { (@channel() else channel) == channel }
+internal fn Safe.is_on(self, channel: Int) -> Bool { (@channel() else channel) == channel }
 
-fn Safe.with_path(self, chosen: Str) -> Safe {
+internal fn Safe.with_path(self, chosen: Str) -> Safe {
   if @channel() is some(channel) { :one_channel(channel, chosen) } else { :every_channel(chosen) }
 }
 
@@ -207,76 +206,6 @@ UnknownSafes is Shown {
 }
 
 pub fn Safes.store(self) -> StoredSafes { StoredSafes { safes: @list() } }
-
-// Each safe, and then those for the fields that the table has moved from under it.
-pub fn follow<S: Recallable>(stored: StoredSafes, renames: Renames<S>) -> StoredSafes {
-  claim are_followed(stored.safes, result.safes, renames)
-
-  // A show often has the same path on every channel, so each is only followed once.
-  moved =
-    successors(Set.of(stored.safes.filter_map(safe => safe.path().map(at => Text(at)))), renames)
-
-  var after = List<Safe>()
-  for index, safe in stored.safes {
-    invariant are_followed(stored.safes[..index], after, renames)
-
-    more = followed<S>(safe, moved)
-    prove are_followed([safe], more, renames)
-    after.append(more)
-  }
-
-  StoredSafes { safes: after }
-}
-
-// A safe that can't be used stays as it was written, for the load to list.
-fn followed<S: Recallable>(safe: Safe, moved: Map<Text, List<Text>>) -> List<Safe> {
-  claim every renames: Renames<S> {
-    if safe.path() is none
-        or safe.path() is some(chosen)
-          and moved.get(chosen) is some(paths)
-          and renames.are_successors(chosen, paths) {
-      are_followed([safe], result, renames)
-    }
-  }
-
-  chosen = safe.path() else return [safe]
-  prove every field: Text {
-    not pattern.reaches<S>(chosen, field)
-      or not S.has_field("", field)
-      or field == ""
-      or pattern.names_something<S>(chosen)
-  }
-
-  if moved[chosen].is_empty() or safe.channel() is some(channel) and channel < 0 { return [safe] }
-
-  others = moved[chosen].map(at => safe.with_path(at))
-  if pattern.is_known<S>(chosen) { [safe] + others } else { others }
-}
-
-// On each channel, the safes that can be loaded protect just the fields that the saved ones did, by
-// their own paths or their old ones.
-pub spec fn are_followed<S: Recallable>(saved: [Safe], after: [Safe], renames: Renames<S>) -> Bool {
-  every channel: Size {
-    every field: Text {
-      if S.has_field("", field) {
-        (any safe in after { is_valid<S>(safe) and protects<S>(safe, channel, field) })
-          == any safe in saved { protects_through(safe, renames, channel, field) }
-      }
-    }
-  }
-}
-
-// What one saved safe means, once it has been through a table.
-pub spec fn protects_through<S: Recallable>(
-  safe: Safe,
-  renames: Renames<S>,
-  channel: Int,
-  field: Str,
-) -> Bool {
-  opaque
-  protects<S>(safe, channel, field)
-    or safe.is_on(channel) and safe.path() is some(chosen) and renames.brings(chosen, field)
-}
 
 pub fn Safes.load(stored: StoredSafes) -> Safes<S> fails UnknownSafes {
   claim succeeds == every safe in stored.safes { is_valid<S>(safe) }
