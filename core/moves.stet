@@ -28,7 +28,7 @@ fn Renames.moves(self, values: Values) -> Map<Text, Text> {
     // What a variant or a List holds moves or stays with it. In this order, it comes straight
     // after it.
     var staying: Text? = none, moving: Text? = none
-    for at in covered.sorted_by(each => each + ".") {
+    for at in covered.sorted_by(path.sort_key) {
       invariant are_apart(moved, taken)
       invariant @are_sound(values, moved, shut_out)
       invariant if moving is some(holder) {
@@ -93,10 +93,8 @@ fn Renames.places(self, values: Values, by_rename: [List<Text>]) -> Places {
     invariant every done, _ in values { _rest.has(done) or @is_listed(done, all) }
 
     spec before = all
-    all.push(Place { at, origin: at })
-    if @find(at) is some(position) {
-      all.push(Place { at: @destination(position, at), origin: at })
-    }
+    all.push(Place(at, origin: at))
+    if @find(at) is some(position) { all.push(Place(@destination(position, at), origin: at)) }
 
     prove every place in before { all.has(place) }
     prove @is_listed(at, all)
@@ -146,7 +144,7 @@ spec fn Renames.is_listed(self, origin: Str, places: [Place]) -> Bool {
   opaque
   every at: Text {
     if at == origin or @leads(origin, at) {
-      any place in places { place.at == at and place.origin == origin }
+      any place in places { place.is_for(at, origin) }
     }
   }
 }

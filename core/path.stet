@@ -80,6 +80,10 @@ pub fn is_below_any_or_root(path: Str, others: Set<Text>) -> Bool {
   false
 }
 
+// In the order of these keys, a path comes straight before all that are below it, whose keys start
+// with its own. Without the dot, "eq-" would come between "eq" and "eq.on".
+pub fn sort_key(path: Str) -> Text { "{path}." }
+
 // The paths above one, from the top down, leaving out the root.
 pub fn parents(path: Str) -> List<Text> {
   claim every parent: Text { result.has(parent) == path.starts_with(parent + ".") }

@@ -1,27 +1,39 @@
 // The paths that stored values could end up at, in order so that they can be searched.
 import ./path
 
-// A value is known by its origin, which is the path that it's stored at.
-pub data Place { at: Text, origin: Text }
+// One path that a value could end up at. The value is known by its origin, where it's stored.
+pub type Place { sort_key: Text, origin: Text }
 
-// Each path has a dot after it, so those that are within a parent all start with the parent's.
+pub fn Place.new(at: Str, origin: Str) -> Place {
+  claim result.is_for(at, origin)
+
+  Place { sort_key: path.sort_key(at), origin }
+}
+
+pub spec fn Place.is_for(self, at: Str, origin: Str) -> Bool {
+  @sort_key == at + "." and @origin == origin
+}
+
 pub type Places { sorted: List<Place> }
   claim every one in 0..@sorted.size {
-    every other in one..@sorted.size { @sorted[one].at <= @sorted[other].at }
+    every other in one..@sorted.size { @sorted[one].sort_key <= @sorted[other].sort_key }
   }
 
 pub spec fn Places.has(self, at: Str, origin: Str) -> Bool {
   opaque
-  any place in @sorted { place.at == at + "." and place.origin == origin }
+  any place in @sorted { place.is_for(at, origin) }
 }
 
 pub fn Places.new(take places: List<Place>) -> Places {
-  claim every place in old places { result.has(place.at, place.origin) }
+  claim every place in old places {
+    every at: Text {
+      every origin: Text {
+        if place.is_for(at, origin) { result.has(at, origin) }
+      }
+    }
+  }
 
-  var sorted = places
-  for edit place in sorted { place.at.push('.') }
-  sorted.sort_by(place => place.at[..])
-  Places { sorted }
+  Places { sorted: places.sorted_by(place => place.sort_key[..]) }
 }
 
 // The origins of the values that could end up at or below a path.
@@ -32,12 +44,12 @@ pub fn Places.origins_within(self, parent: Str) -> List<Text> {
     }
   }
 
-  prefix = parent + "."
-  first = @sorted.partition_point(place => place.at < prefix)
+  start = path.sort_key(parent)
+  first = @sorted.partition_point(place => place.sort_key < start)
 
   var found = List<Text>()
   for place in @sorted[first..] {
-    if not place.at.starts_with(prefix) { break }
+    if not place.sort_key.starts_with(start) { break }
     found.push(place.origin)
   }
 
