@@ -1,5 +1,22 @@
-// Which of a strip's values a table moves, and which stay.
+// Which of a strip's values a table moves, and which stay. A holder is a variant, an optional or a
+// List. The rules that have numbers are those of NOTES.md.
 part of renames
+
+// What the table would do with one value, if nothing were in its way.
+type Move { at: Text, to: Text, role: Role }
+
+type Role =
+  | setting
+  // The strangers are the other fields' values that are at or below its new path, or are led there.
+  | holder(strangers: List<Text>)
+  | held  // It's in a holder that has moved, and may be a holder itself.
+
+// The moves that have been made so far.
+type Plan {
+  moved: Map<Text, Text> = Map(),  // Each new path, by the old one.
+  taken: Set<Text> = Set(),        // The new paths.
+  shut_out: Set<Text> = Set(),     // The strangers of the holders that have moved.
+}
 
 // The new path of each value that moves, by its old one.
 fn Renames.moves(self, values: Values) -> Map<Text, Text> {
@@ -19,69 +36,127 @@ fn Renames.moves(self, values: Values) -> Map<Text, Text> {
   by_rename = @paths_by_rename(values)
   places = @places(values, by_rename)
 
-  // A value is shut out once a variant or a List has moved to a path above its destination.
-  var moved = Map<Text, Text>(), taken = Set<Text>(), shut_out = Set<Text>()
-  for position, covered in by_rename {
-    invariant are_apart(moved, taken)
-    invariant @are_sound(values, moved, shut_out)
+  // The renames take turns, so that an earlier one wins.
+  var plan = Plan(by_rename.sum(covered => covered.size))
+  for position, covered in take by_rename {
+    invariant @is_sound(values, plan)
 
-    // What a variant or a List holds moves or stays with it. In this order, it comes straight
-    // after it.
-    var staying: Text? = none, moving: Text? = none
-    for at in covered.sorted_by(path.sort_key) {
-      invariant are_apart(moved, taken)
-      invariant @are_sound(values, moved, shut_out)
-      invariant if moving is some(holder) {
-        moved.has(holder) and value.is_holder(values[holder]) and @is_used_for(position, holder)
-      }
-
-      if staying is some(holder) and path.is_within(at, holder) { continue }
-
-      to = @destination(position, at)
-      is_held = moving is some(holder) and path.is_within(at, holder)
-      is_outer_holder = value.is_holder(values[at]) and not is_held
-
-      // The other fields' values that are at or below its new path, or that could move there.
-      strangers = if is_outer_holder {
-        places.origins_within(to).filter(other => not path.is_within(other, at))
-      } else {
-        []
-      }
-
-      would_be_lost = @fields.has(at) and not @fields.has(to) and not is_held
-      would_mix =
-        shut_out.has(at) or strangers.any(other => path.is_within(other, to) or moved.has(other))
-      if not would_be_lost and not would_mix and not values.has(to) and taken.add(to) {
-        spec (before, were_shut_out, new_path) = (moved, shut_out, to)
-        proof @leads_one_way(at)
-        prove if is_held { is_carried(values, moved, at, to) } by {
-          if moving is some(holder) { @keeps_place(position, holder, moved[holder], at, to) }
-        }
-
-        prove if is_outer_holder { @are_placed(values, places) }
-        prove if is_outer_holder { @are_strangers(values, at, to, strangers) }
-        moved[at] = to
-        shut_out.extend(strangers)
-        prove if is_outer_holder { @is_fenced(values, moved, shut_out, at, new_path) }
-        proof @stays_sound(values, before, were_shut_out, at, new_path, moved, shut_out)
-        if is_outer_holder { moving = at }
-      } else if value.is_holder(values[at]) {
-        staying = at
-      }
-    }
+    @apply(position, covered, values, places, edit plan)
   }
 
-  moved
+  plan.moved
+}
+
+// Moves those of one rename's values that can move.
+fn Renames.apply(
+  self,
+  position: Int,
+  take covered: List<Text>,
+  values: Values,
+  places: Places,
+  edit plan: Plan,
+) {
+  proved require every at in covered { values.has(at) and @is_used_for(position, at) }
+  proved require @are_placed_if_needed(values, places), @is_sound(values, plan)
+  claim @is_sound(values, plan)
+
+  // What a holder holds moves or stays with it. In this order, it comes straight after it.
+  var staying: Text? = none, moving: Text? = none
+  for at in take covered.sorted_by(path.sort_key) {
+    invariant @is_sound(values, plan) and @has_moved(moving, position, values, plan.moved)
+
+    if is_in(at, staying) { continue }
+
+    move = @propose(position, at, moving, values, places)
+    if @allows(move, values, plan) {
+      if move.role is :holder(_) { moving = move.at }
+      spec (before, made) = (plan, move)
+      plan.make(move)
+      proof @stays_sound(values, before, made, plan)
+    } else if value.is_holder(values[move.at]) {
+      staying = move.at
+    }
+  }
+}
+
+fn is_in(at: Str, holder: Text?) -> Bool { holder is some(parent) and path.is_within(at, parent) }
+
+// `moving` is the last holder that the same rename has moved.
+fn Renames.propose(
+  self,
+  position: Int,
+  take at: Text,
+  moving: Text?,
+  values: Values,
+  places: Places,
+) -> Move {
+  proved require values.has(at) and @is_used_for(position, at)
+  proved require @are_placed_if_needed(values, places)
+  claim result.at == old at and every moved: Map<Text, Text> {
+    if @has_moved(moving, position, values, moved) { @is_proposal(result, values, moved) }
+  }
+
+  to = @destination(position, at)
+  proof if moving is some(holder) { @keeps_place(position, holder, at) }
+  role: Role = if is_in(at, moving) {
+    :held
+  } else if value.is_holder(values[at]) {
+    :holder(places.origins_within(to).filter(other => not path.is_within(other, at)))
+  } else {
+    :setting
+  }
+
+  Move { at, to, role }
+}
+
+// A value stays at its old path for any of four reasons.
+fn Renames.allows(self, move: Move, values: Values, plan: Plan) -> Bool {
+  not move.would_replace_a_value(values, plan)
+    and not move.would_leave_the_fields(@fields)
+    and not move.would_take_in_a_stranger(plan)
+    and not move.would_enter_a_holder(plan)
+}
+
+// Rule 10: the strip came with a value at the new path, or an earlier rename has moved one there.
+fn Move.would_replace_a_value(self, values: Values, plan: Plan) -> Bool {
+  values.has(@to) or plan.taken.has(@to)
+}
+
+// Rule 12: it would go from one of this build's fields to a path that isn't one, by itself.
+fn Move.would_leave_the_fields(self, fields: Set<Text>) -> Bool {
+  @role is not :held and fields.has(@at) and not fields.has(@to)
+}
+
+// Rule 13: it's a holder, and another field's value was stored or has moved where it would go.
+fn Move.would_take_in_a_stranger(self, plan: Plan) -> Bool {
+  @role is :holder(strangers)
+    and strangers.any(other => path.is_within(other, @to) or plan.moved.has(other))
+}
+
+// Rule 13 again: another field's holder has moved to its new path, or to one above that.
+fn Move.would_enter_a_holder(self, plan: Plan) -> Bool { plan.shut_out.has(@at) }
+
+// Making room at the start is quicker than growing.
+fn Plan.new(most_moves: Int) -> Plan {
+  var plan = Plan {}
+  plan.moved.reserve(most_moves)
+  plan.taken.reserve(most_moves)
+  plan
+}
+
+fn Plan.make(edit self, take move: Move) {
+  claim is_made(old self, old move, self)
+
+  Move { at, to, role } = take move
+  if role is :holder(strangers) { @shut_out.extend(strangers) }
+  @taken.add(to)
+  @moved[at] = to
 }
 
 // Where each value is, and where the table leads it.
 fn Renames.places(self, values: Values, by_rename: [List<Text>]) -> Places {
   proved require @are_by_rename(values, by_rename)
-  claim every holder, stored in values {
-    every to: Text {
-      if value.is_holder(stored) and @leads(holder, to) { @are_placed(values, result) }
-    }
-  }
+  claim @are_placed_if_needed(values, result)
 
   // They're only searched for a variant or a List, and sorting them doubles a rename's time.
   if not by_rename.any(covered => covered.any(at => value.is_holder(values[at]))) {
@@ -130,143 +205,4 @@ fn Renames.paths_by_rename(self, values: Values) -> List<List<Text>> {
   }
 
   paths
-}
-
-spec fn Renames.are_by_rename(self, values: Values, paths: [List<Text>]) -> Bool {
-  paths.size == @new_paths.size and every position, covered in paths {
-    every at: Text {
-      covered.has(at) == (values.has(at) and @is_used_for(position, at))
-    }
-  }
-}
-
-spec fn Renames.is_listed(self, origin: Str, places: [Place]) -> Bool {
-  opaque
-  every at: Text {
-    if at == origin or @leads(origin, at) {
-      any place in places { place.is_for(at, origin) }
-    }
-  }
-}
-
-spec fn Renames.are_placed(self, values: Values, places: Places) -> Bool {
-  opaque
-  every at, _ in values {
-    places.has(at, at) and every to: Text { not @leads(at, to) or places.has(to, at) }
-  }
-}
-
-spec fn are_apart(moved: Map<Text, Text>, taken: Set<Text>) -> Bool {
-  every at, to in moved {
-    taken.has(to) and every other, other_to in moved { other == at or other_to != to }
-  }
-}
-
-// The moves so far keep the rules, and no later one can undo that.
-spec fn Renames.are_sound(
-  self,
-  values: Values,
-  moved: Map<Text, Text>,
-  shut_out: Set<Text>,
-) -> Bool {
-  every at, to in moved {
-    values.has(at)
-      and @leads(at, to)
-      and not values.has(to)
-      and (is_carried(values, moved, at, to)
-        or (not @fields.has(at) or @fields.has(to))
-          and (not value.is_holder(values[at]) or @is_fenced(values, moved, shut_out, at, to)))
-  }
-}
-
-// What is_taken_along says, in terms of the moves.
-spec fn is_carried(values: Values, moved: Map<Text, Text>, at: Str, to: Str) -> Bool {
-  opaque
-  any holder, holder_to in moved {
-    holder != at
-      and values.get(holder) is some(:choice(_) | :count(_))
-      and path.within(at, holder)
-      and to == holder_to + at[holder.size..]
-  }
-}
-
-// No other field's value is below a holder's new path, or can move there.
-spec fn Renames.is_fenced(
-  self,
-  values: Values,
-  moved: Map<Text, Text>,
-  shut_out: Set<Text>,
-  holder: Str,
-  to: Str,
-) -> Bool {
-  opaque
-  every other, _ in values {
-    path.within(other, holder)
-      or not path.within(other, to) and every other_to: Text {
-        if @leads(other, other_to) and path.within(other_to, to) {
-          shut_out.has(other) and not moved.has(other)
-        }
-      }
-  }
-}
-
-// They include each value of another field that's below a holder's new path, or is led there.
-spec fn Renames.are_strangers(
-  self,
-  values: Values,
-  holder: Str,
-  to: Str,
-  strangers: [Text],
-) -> Bool {
-  opaque
-  every other, _ in values {
-    path.within(other, holder)
-      or strangers.has(other)
-      or not path.within(other, to)
-        and every other_to: Text { not @leads(other, other_to) or not path.within(other_to, to) }
-  }
-}
-
-proof fn Renames.leads_one_way(self, at: Str) {
-  claim every one: Text {
-    every other: Text {
-      if @leads(at, one) and @leads(at, other) { one == other }
-    }
-  }
-}
-
-proof fn Renames.keeps_place(self, position: Int, holder: Str, holder_to: Str, at: Str, to: Str) {
-  claim if @is_used_for(position, holder)
-      and @is_used_for(position, at)
-      and @leads(holder, holder_to)
-      and @leads(at, to)
-      and path.within(at, holder) {
-    to == holder_to + at[holder.size..]
-  }
-}
-
-proof fn Renames.stays_sound(
-  self,
-  values: Values,
-  before: Map<Text, Text>,
-  were_shut_out: Set<Text>,
-  at: Str,
-  to: Str,
-  moved: Map<Text, Text>,
-  shut_out: Set<Text>,
-) {
-  require not before.has(at), not were_shut_out.has(at), shut_out.has_all(were_shut_out)
-  require every other: Text {
-    moved.get(other) == if other == at { some(to) } else { before.get(other) }
-  }
-
-  claim every other, other_to in moved {
-    if is_carried(values, before, other, other_to) { is_carried(values, moved, other, other_to) }
-  }
-
-  claim every other, other_to in before {
-    if @is_fenced(values, before, were_shut_out, other, other_to) {
-      @is_fenced(values, moved, shut_out, other, other_to)
-    }
-  }
 }

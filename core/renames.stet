@@ -1,5 +1,5 @@
 // Where the values that older builds stored belong in this one.
-part moves, renamed_safes
+part moves, moves_proof, renamed_safes
 
 import ./path
 import ./pattern
@@ -89,6 +89,7 @@ pub fn renamed_values<S: Recallable>(values: Values, renames: Renames<S>) -> Val
 
   moved = renames.moves(values)
   var after = Values()
+  after.reserve(values.size)
   for index in 0..values.size {
     invariant after.size == index and every done in 0..index {
       after.key_at(done) == (moved.get(values.key_at(done)) else values.key_at(done))
