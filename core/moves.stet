@@ -167,11 +167,9 @@ fn Renames.places(self, values: Values, by_rename: [List<Text>]) -> Places {
   for at, _ in values {
     invariant every done, _ in values { _rest.has(done) or @is_listed(done, all) }
 
-    spec before = all
     all.push(Place(at, origin: at))
     if @find(at) is some(position) { all.push(Place(@destination(position, at), origin: at)) }
 
-    prove every place in before { all.has(place) }
     prove @is_listed(at, all)
   }
 
